@@ -1,0 +1,24 @@
+# Notes
+
+## Open questions
+SPEC.md leaves these open. Each is followed by what the program does today.
+
+- **Does a setting that only one side has count as differing?** Yes. The plan adds one that the
+  device lacks, and removes one that the generation lacks.
+- **Are `50` and `50.0` the same value?** No. Names and values are text, and are compared exactly.
+- **Must a match be stored?** It isn't. Approvals, retirements and reports are stored, and a match is
+  worked out from them when it's asked for, so it can't be stale or outlive its generation.
+- **Is a number used up by an approval that a crash cut off?** Only if the approval survived. If it
+  didn't, nobody was ever shown that number, and the next approval gets it.
+- **May a model's last active generation be retired?** Yes, since a bad baseline has to be
+  withdrawable. Its devices then have no match until another is approved.
+
+## Rules that must always hold
+1. I'm never shown a generation, or sent toward one, that a crash or a power cut could take away.
+2. A model's generation numbers only go up, and no number is ever given to two generations.
+3. Once I've approved a generation, its settings never change.
+4. A device is matched to a generation of its own model that isn't retired. No other such generation
+   is closer, and a tie goes to the newer one.
+5. A match's distance is the number of settings that differ.
+6. Following a plan puts the device exactly on its generation, and touches nothing that was right.
+7. What a command has confirmed is kept. One that's cut off happens whole or not at all.
