@@ -1,18 +1,31 @@
-// The models and their generations, in memory.
+// The models, their generations and their devices, in memory.
 pub module
 
-import idmap { Id, IdMap, NamedIdMap }
-import ./settings { Settings }
+import idmap { Groups, Id, IdMap, NamedIdMap }
+import ./settings { Plan, Settings, distance, plan }
 
 pub data Generation { model: Id<Model>, number: Int, settings: Settings, is_retired: Bool = false }
 
 // Generation n is at position n - 1. None is ever removed, so its number can't be given out again.
 pub type Model { name: Text, generations: List<Id<Generation>> = [] }
 
+pub data Device { settings: Settings }
+
+pub data LatestReport { model: read Text, settings: read Settings }
+
+// A device's nearest generation.
+pub data Match { number: Int, distance: Int }
+
 pub type Fleet {
   models: NamedIdMap<Text, Model> = NamedIdMap.new(),
   generations: IdMap<Generation> = IdMap.new(),
+  devices: NamedIdMap<Text, Device> = NamedIdMap.new(),
+  device_models: Groups<Model, Device> = Groups.new(),
 }
+  claim @device_models.joins(@models.by_id, @devices.by_id)
+  claim every id: Id<Device> {
+    if @devices.has(id) { @device_models.owner_of(id) is not none }
+  }
   claim every name: Text {
     if @models.find(name) is some(id) { @models.at(id).name == name }
   }
@@ -72,6 +85,10 @@ pub fn Fleet.approve(edit self, model: Text, take settings: Settings) -> Int {
     }
   }
 
+  claim every device: Text {
+    identical(@latest_report(device), (old self).latest_report(device))
+  }
+
   model_id = @models.find_or_add_by(model, _ => Model { name: model })
   number = @models.at(model_id).generations.size + 1
   id = @generations.add(Generation { model: model_id, number, settings })
@@ -93,7 +110,100 @@ pub fn Fleet.retire(edit self, model: Text, number: Int) -> Bool {
     }
   }
 
+  claim every device: Text {
+    identical(@latest_report(device), (old self).latest_report(device))
+  }
+
   id = @generation_id(model, number) else return false
   @generations.at(id).is_retired = true
   true
+}
+
+// Records what a device runs, in place of anything that it reported before.
+pub fn Fleet.report(edit self, device: Text, model: Text, take settings: Settings) {
+  claim @latest_report(device) is some(report)
+    and report.model == model
+    and identical(report.settings, old settings)
+  claim every other: Text {
+    other == device or identical(@latest_report(other), (old self).latest_report(other))
+  }
+
+  claim every other: Text {
+    every number: Int {
+      identical(@generation(other, number), (old self).generation(other, number))
+    }
+  }
+
+  model_id = @models.find_or_add_by(model, _ => Model { name: model })
+  id = @devices.find_or_add_by(device, _ => Device { settings: Map() })
+  @devices.at(id).settings = settings
+  @device_models.put(model_id, id)
+}
+
+pub fn Fleet.latest_report(self, device: Text) -> LatestReport? {
+  id = try @devices.find(device)
+  model_id = @device_models.owner_of(id) else panic("every device has a model")
+  LatestReport { model: @models.at(model_id).name, settings: @devices.at(id).settings }
+}
+
+// Returns none if the device hasn't reported, or if its model has no active generation.
+pub fn Fleet.nearest(self, device: Text) -> Match? {
+  // The match is an active generation of the device's own model, at the distance that it states.
+  claim if result is some(found) {
+    @latest_report(device) is some(report)
+      and @generation(report.model, found.number) is some(chosen)
+      and not chosen.is_retired
+      and found.distance == distance(report.settings, chosen.settings)
+  }
+
+  // If there's any active generation, there's a match that's closer, or as close and no older.
+  claim every number: Int {
+    if @latest_report(device) is some(report)
+        and @generation(report.model, number) is some(rival)
+        and not rival.is_retired {
+      result is some(found)
+        and found.distance <= distance(report.settings, rival.settings)
+        and (found.distance < distance(report.settings, rival.settings) or found.number >= number)
+    }
+  }
+
+  report = try @latest_report(device)
+  var best: Match? = none
+  for number in 1..@last_number(report.model) + 1 {
+    generation = @generation(report.model, number) else panic("numbers have no gaps")
+    if generation.is_retired { continue }
+    candidate = Match { number, distance: distance(report.settings, generation.settings) }
+    if best is some(found) and found.distance < candidate.distance { continue }
+    best = candidate
+  }
+
+  best
+}
+
+// Returns the steps that would move the device onto its nearest generation.
+pub fn Fleet.plan_for(self, device: Text) -> Plan? {
+  claim (result is none) == (@nearest(device) is none)
+  claim if result is some(steps) {
+    @nearest(device) is some(found)
+      and @latest_report(device) is some(report)
+      and @generation(report.model, found.number) is some(target)
+      and steps == plan(report.settings, target.settings)
+      and steps.size == found.distance
+  }
+
+  found = try @nearest(device)
+  report = @latest_report(device) else panic("a matched device has reported")
+  target = @generation(report.model, found.number) else panic("a match's generation exists")
+  plan(report.settings, target.settings)
+}
+
+// Returns the name of every model that an approval or a report has named, sorted.
+pub fn Fleet.model_names(self) -> List<Text> {
+  @models.by_id.values.map(model => model.name).sorted()
+}
+
+// Returns the names of the model's devices, sorted.
+pub fn Fleet.device_names(self, model: Text) -> List<Text> {
+  model_id = @models.find(model) else return []
+  @device_models.members_of(model_id).map(id => copy @devices.name_of(id)).sorted()
 }
