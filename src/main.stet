@@ -1,2 +1,60 @@
-// The command. It has nothing to drive until there's a store.
-fn main() {}
+// The command line: it reads the arguments, runs one command and prints its answer.
+import cli
+import io
+import system
+import server/wal
+import storage/store
+import ./commands { Refusal }
+import ./input { BadInput }
+
+// No command answers until the log has confirmed that it's safe on disk.
+claim before io.write_stdout(_) { wal.wait_synced returned true }
+
+// Keeps each model's approved baselines, and matches each device to its nearest one.
+data Options {
+  store: cli.File,  // the folder that holds the data
+  command: Command,
+}
+
+type Command =
+  | init  // make an empty store
+  // approve a new generation, given as NAME=VALUE...
+  | approve(model: input.Name, settings: List<Text>)
+  | generations(model: input.Name?)  // list the generations
+
+Options is cli.Cli { store as "STORE", command as "COMMAND" }
+
+fn run(folder: Path, command: Command) -> Text {
+  match command {
+    :init => commands.init(folder)
+    :approve(model, settings) => commands.approve(folder, model, input.parse_settings(settings))
+    :generations(model) => commands.generations(folder, model)
+  }
+}
+
+fn describe(failure: store.Failure) -> Text {
+  match failure {
+    :no_store => "there's no store in that folder; `init` makes one"
+    :unreadable(reason) => "can't open the store: {reason}"
+    :not_saved(reason) => "nothing was saved: {reason}"
+    :unconfirmed => "the disk didn't confirm that the store is safe, so a change may or may not be kept; run the command again once the disk has room and works"
+  }
+}
+
+fn report_error(exit_code: u8, message: Str) -> u8 {
+  io.report(exit_code, "baselines: {system.unquoted_line(message)}")
+}
+
+fn main() -> u8 {
+  options = cli.read<Options>("baselines") catch e { return cli.report(e) }
+  answer = run(options.store.path(), options.command) catch e {
+    return match e {
+      Refusal(refusal) => report_error(1, refusal.message)
+      BadInput(bad) => report_error(2, bad.message)
+      store.Failure(failure) => report_error(3, describe(failure))
+    }
+  }
+
+  io.write_stdout(answer) catch e { return report_error(4, "done, but the output was lost: {e}") }
+  0
+}

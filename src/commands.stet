@@ -1,0 +1,56 @@
+// What each command does. Each returns its answer, which it takes from a fleet that's safe on disk.
+import matching/fleet { Fleet, Generation }
+import matching/settings { Settings }
+import storage/events { Approval }
+import storage/store
+import ./output { shown, title }
+
+pub data Refusal { message: Text }
+
+pub fn init(folder: Path) -> Text {
+  store.create(folder)
+  "the store is ready\n"
+}
+
+pub fn approve(folder: Path, model: Text, settings: Settings) -> Text {
+  if settings.is_empty() {
+    fail Refusal { message: "a generation needs at least one setting" }
+  }
+
+  fleet = store.change(folder, before => {
+    // An approval that was cut off may have been saved, so running it again mustn't add a twin.
+    last = before.last_number(model)
+    if before.generation(model, last) is some(newest)
+        and not newest.is_retired
+        and newest.settings == settings {
+      return none
+    }
+
+    :approved(Approval { model, number: last + 1, settings })
+  })
+
+  "{title(model, fleet.last_number(model))} is approved\n"
+}
+
+pub fn generations(folder: Path, only_model: Text?) -> Text {
+  fleet = store.load(folder)
+  var lines = ""
+  for model in chosen_models(fleet, only_model) {
+    for number in 1..=fleet.last_number(model) {
+      lines.add(output.generation_line(model, find_generation(fleet, model, number)))
+    }
+  }
+
+  lines
+}
+
+fn chosen_models(fleet: Fleet, only_model: Text?) -> List<Text> {
+  names = fleet.model_names()
+  model = only_model else return names
+  if not names.has(model) { fail Refusal { message: "there's no model {shown(model)}" } }
+  [model]
+}
+
+fn find_generation(fleet: Fleet, model: Text, number: Int) -> read Generation {
+  fleet.generation(model, number) else fail Refusal { message: "there's no {title(model, number)}" }
+}

@@ -1,0 +1,70 @@
+// These tests run the real main on a simulated machine.
+import server/scenarios { CommandResult, run_command }
+
+with scenarios
+
+// Runs a scene on a machine that has an empty store in the folder db.
+fn with_store(scene: fn()) {
+  scenarios.run(main, autostart: false, () => {
+    expect run_command("db init").stdout == "the store is ready\n"
+    scene()
+  })
+}
+
+// Runs a command that has to succeed, and returns what it printed.
+fn ask(arguments: Str) -> Text {
+  ended = run_command("db {arguments}")
+  expect ended == CommandResult { stdout: ended.stdout }
+  ended.stdout
+}
+
+fn expect_error(arguments: Str, exit_code: Int, message: Str) {
+  expect run_command("db {arguments}")
+    == CommandResult { exit_code, stderr: "baselines: {message}\n" }
+}
+
+test "approvals are numbered for each model, and outlast another init" {
+  with_store(() => {
+    expect ask("approve qx rpm=1") == "qx generation 1 is approved\n"
+    expect ask("approve px rpm=1 mode=auto") == "px generation 1 is approved\n"
+    expect ask("approve px rpm=2") == "px generation 2 is approved\n"
+    _ = ask("init")
+    expect ask("generations qx") == "qx generation 1: active, 1 setting\n"
+    expect ask("generations") == """
+      px generation 1: active, 2 settings
+      px generation 2: active, 1 setting
+      qx generation 1: active, 1 setting
+
+      """
+    expect_error("generations zx", 1, "there's no model zx")
+  })
+}
+
+test "repeating the newest approval adds nothing, but going back to an older one does" {
+  with_store(() => {
+    _ = ask("approve px a=1 b=1")
+    expect ask("approve px b=1 a=1") == "px generation 1 is approved\n"
+    _ = ask("approve px a=2")
+    expect ask("approve px a=1 b=1") == "px generation 3 is approved\n"
+  })
+}
+
+test "malformed settings are refused" {
+  with_store(() => {
+    expect_error("approve px", 1, "a generation needs at least one setting")
+    expect_error("approve px rpm", 2, "expected NAME=VALUE, but got rpm")
+    expect_error("approve px =1", 2, "a setting's name can't be empty")
+    expect_error("approve px rpm=1 rpm=2", 2, "the setting rpm is given twice")
+    expect run_command("db approve '' rpm=1").exit_code == 2
+    expect ask("generations") == ""
+  })
+}
+
+test "only init makes a store" {
+  scenarios.run(main, autostart: false, files: [("full/notes", "")], () => {
+    expect run_command("{each("missing", "full")} approve px rpm=1") == CommandResult {
+      exit_code: 3,
+      stderr: "baselines: there's no store in that folder; `init` makes one\n",
+    }
+  })
+}

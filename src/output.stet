@@ -1,0 +1,29 @@
+// The lines that the commands print.
+import matching/fleet { Generation }
+
+// Returns a name or a value as one word. Anything that could be misread, or could forge a line of a
+// report, is put in quotes and escaped.
+pub fn shown(text: Str) -> Text {
+  is_plain = not text.is_empty()
+    and text.chars.all(c => not (c is '"' | '\\' | '=' or c.is_space() or c.is_unsafe_to_print()))
+  if is_plain { return text }
+
+  var quoted = "\""
+  for c in text.chars {
+    if c.is_unsafe_to_print() {
+      quoted.add("\\u\{{Int(c).hex(1)}}")
+    } else {
+      if c is '"' | '\\' { quoted.push('\\') }
+      quoted.push_char(c)
+    }
+  }
+
+  quoted + "\""
+}
+
+pub fn title(model: Str, number: Int) -> Text { "{shown(model)} generation {number}" }
+
+pub fn generation_line(model: Str, generation: Generation) -> Text {
+  status = if generation.is_retired { "retired" } else { "active" }
+  "{title(model, generation.number)}: {status}, {generation.settings.size.with_noun("setting", "settings")}\n"
+}

@@ -1,0 +1,97 @@
+// The store on disk: a folder that holds a write-ahead log of events.
+pub module
+
+import bytes
+import io
+import system
+import tasks
+import matching/fleet { Fleet }
+import server/wal
+import ./events { Event }
+
+const log_name = "log"
+
+pub type Failure =
+  | no_store
+  | unreadable(Text)
+  | not_saved(Text)
+  | unconfirmed  // The change, if there was one, may or may not survive.
+
+// Makes an empty store, unless the folder has one already.
+pub fn create(folder: Path) {
+  io.make_folders(folder) catch e { fail Failure.not_saved("{e}") }
+  _ = run_locked(folder, _ => none)
+}
+
+// Returns the fleet, once all of it is safe on disk.
+pub fn load(folder: Path) -> Fleet { change(folder, _ => none) }
+
+// Saves the event that `decide` returns, if any, and returns the fleet once all of it is safe on
+// disk. Other commands wait meanwhile.
+pub fn change<E>(folder: Path, decide: fn(Fleet) -> Event? fails E) -> Fleet {
+  // The log would start afresh in a mistyped folder, and give out generation 1 again.
+  if not has_log(folder) { fail Failure.no_store }
+  run_locked(folder, decide)
+}
+
+fn has_log(folder: Path) -> Bool {
+  (io.exists("{folder}/{log_name}.0") or io.exists("{folder}/{log_name}.1")) catch e {
+    fail Failure.unreadable("{e}")
+  }
+}
+
+// This uses a `wal.Writer`, and not the simpler `BlockingLog`, because only a Writer notes the
+// log's length when it closes. Without that, damage to the last record would pass for a torn write,
+// and a confirmed generation would vanish and have its number reused.
+fn run_locked<E>(folder: Path, decide: fn(Fleet) -> Event? fails E) -> Fleet {
+  // It only returns once the log has confirmed its latest record, and it writes nothing after that.
+  claim if succeeds { wal.wait_synced returned true and wal.write never failed }
+  claim before wal.wait_synced(number) { last wal.last_seq returned latest and latest == number }
+  claim before wal.write(_) { wal.last_seq never called }
+
+  _lock = io.lock("{folder}/") catch e { fail Failure.unreadable("{e}") }
+  var fleet = Fleet.new()
+  var log = wal.open_existing(
+    folder,
+    log_name,
+    record => events.replay(edit fleet, record),
+  ) catch e {
+    fail Failure.unreadable(e.operator_message())
+  }
+
+  with wal.Wal = edit log {
+    if decide(fleet) is some(event) { append(edit fleet, event) }
+    make_durable(fleet)
+  }
+
+  fleet
+}
+
+fn append(edit fleet: Fleet, take event: Event) {
+  record = bytes.encode(event)
+  if not events.apply(edit fleet, event) { panic("a command only decides on an event that fits") }
+  _ = wal.write(record) catch e { fail Failure.not_saved("{e}") }
+}
+
+// Syncs the log and closes it. A command that only reads needs this too: it may have replayed a
+// record from one that was killed before its sync, and a power cut could still take that away.
+fn make_durable(fleet: Fleet) {
+  is_synced = tasks.cancel_when(
+    () => {
+      synced = wal.wait_synced(wal.last_seq())
+
+      // A checkpoint that fails leaves the old log in use, and the next command tries again.
+      if synced and wal.is_checkpoint_due() { _ = wal.checkpoint_now() }
+      synced
+    },
+    () => wal.run_writer(
+      checkpoint => {
+        events.snapshot(fleet, event => checkpoint.put(bytes.encode(event)))
+        true
+      },
+      record => bytes.try_decode<Event>(record) is not none,
+    ),
+  )
+
+  if not is_synced { fail Failure.unconfirmed }
+}
