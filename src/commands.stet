@@ -1,7 +1,7 @@
 // What each command does. Each returns its answer, which it takes from a fleet that's safe on disk.
 import matching/fleet { Fleet, Generation }
 import matching/settings { Settings }
-import storage/events { Approval }
+import storage/events { Approval, Retirement }
 import storage/store
 import ./output { shown, title }
 
@@ -30,6 +30,21 @@ pub fn approve(folder: Path, model: Text, settings: Settings) -> Text {
   })
 
   "{title(model, fleet.last_number(model))} is approved\n"
+}
+
+pub fn retire(folder: Path, model: Text, number: Int) -> Text {
+  _ = store.change(folder, before => {
+    if find_generation(before, model, number).is_retired { return none }
+    :retired(Retirement { model, number })
+  })
+
+  "{title(model, number)} is retired\n"
+}
+
+pub fn show(folder: Path, model: Text, number: Int) -> Text {
+  fleet = store.load(folder)
+  generation = find_generation(fleet, model, number)
+  output.generation_line(model, generation) + output.setting_lines(generation.settings)
 }
 
 pub fn generations(folder: Path, only_model: Text?) -> Text {

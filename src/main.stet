@@ -20,7 +20,9 @@ type Command =
   | init  // make an empty store
   // approve a new generation, given as NAME=VALUE...
   | approve(model: input.Name, settings: List<Text>)
-  | generations(model: input.Name?)  // list the generations
+  | retire(model: input.Name, generation: Int)  // stop matching devices to a generation
+  | show(model: input.Name, generation: Int)    // print a generation's settings
+  | generations(model: input.Name?)             // list the generations
 
 Options is cli.Cli { store as "STORE", command as "COMMAND" }
 
@@ -28,6 +30,8 @@ fn run(folder: Path, command: Command) -> Text {
   match command {
     :init => commands.init(folder)
     :approve(model, settings) => commands.approve(folder, model, input.parse_settings(settings))
+    :retire(model, number) => commands.retire(folder, model, number)
+    :show(model, number) => commands.show(folder, model, number)
     :generations(model) => commands.generations(folder, model)
   }
 }

@@ -68,3 +68,31 @@ test "only init makes a store" {
     }
   })
 }
+
+test "a retired generation keeps its settings and its number" {
+  with_store(() => {
+    _ = ask("approve px rpm=1 note= 'url=a?b=c'")
+    for _ in 0..2 { expect ask("retire px 1") == "px generation 1 is retired\n" }
+    expect ask("approve px rpm=1 note= 'url=a?b=c'") == "px generation 2 is approved\n"
+    expect ask("show px 1") == """
+      px generation 1: retired, 3 settings
+        note=""
+        rpm=1
+        url="a?b=c"
+
+      """
+  })
+}
+
+test "a generation that doesn't exist can't be retired or shown" {
+  with_store(() => {
+    _ = ask("approve px rpm=1")
+    for command in ["retire", "show"] {
+      for number in [0, 2, Int.min_value(), Int.max_value()] {
+        expect_error("{command} px {number}", 1, "there's no px generation {number}")
+      }
+
+      expect_error("{command} qx 1", 1, "there's no qx generation 1")
+    }
+  })
+}

@@ -1,5 +1,6 @@
 // The lines that the commands print.
 import matching/fleet { Generation }
+import matching/settings { Settings }
 
 // Returns a name or a value as one word. Anything that could be misread, or could forge a line of a
 // report, is put in quotes and escaped.
@@ -26,4 +27,9 @@ pub fn title(model: Str, number: Int) -> Text { "{shown(model)} generation {numb
 pub fn generation_line(model: Str, generation: Generation) -> Text {
   status = if generation.is_retired { "retired" } else { "active" }
   "{title(model, generation.number)}: {status}, {generation.settings.size.with_noun("setting", "settings")}\n"
+}
+
+pub fn setting_lines(settings: Settings) -> Text {
+  entries = settings.entry_list().sorted_by(entry => entry.key[..])
+  entries.map(entry => "  {shown(entry.key)}={shown(entry.value)}\n").join("")
 }
