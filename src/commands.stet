@@ -1,7 +1,7 @@
 // What each command does. Each returns its answer, which it takes from a fleet that's safe on disk.
 import matching/fleet { Fleet, Generation }
 import matching/settings { Settings }
-import storage/events { Approval, Retirement }
+import storage/events { Approval, Report, Retirement }
 import storage/store
 import ./output { shown, title }
 
@@ -57,6 +57,48 @@ pub fn generations(folder: Path, only_model: Text?) -> Text {
   }
 
   lines
+}
+
+// Saves all of the reports or none, and answers with each one's match.
+pub fn report(folder: Path, reports: [Report]) -> Text {
+  var lines = ""
+  fleet = store.change(folder, before => {
+    for each_report in reports {
+      earlier = before.latest_report(each_report.device) else continue
+      if earlier.model != each_report.model {
+        lines.add(output.moved_line(each_report.device, earlier.model, each_report.model))
+      }
+    }
+
+    :reported(reports)
+  })
+
+  for each_report in reports { lines.add(match_line(fleet, each_report.device)) }
+  lines
+}
+
+pub fn matches(folder: Path, only_model: Text?) -> Text {
+  fleet = store.load(folder)
+  var lines = ""
+  for model in chosen_models(fleet, only_model) {
+    for device in fleet.device_names(model) { lines.add(match_line(fleet, device)) }
+  }
+
+  lines
+}
+
+pub fn plan(folder: Path, device: Text) -> Text {
+  fleet = store.load(folder)
+  latest = fleet.latest_report(device)
+    else fail Refusal { message: "{shown(device)} hasn't reported" }
+  steps = fleet.plan_for(device)
+    else fail Refusal { message: "{shown(latest.model)} has no active generation" }
+  match_line(fleet, device) + output.plan_lines(steps, latest.settings)
+}
+
+fn match_line(fleet: Fleet, device: Text) -> Text {
+  latest = fleet.latest_report(device) else panic("only a device that has reported is matched")
+  output.match_line(device, latest.model, fleet.nearest(device))
 }
 
 fn chosen_models(fleet: Fleet, only_model: Text?) -> List<Text> {

@@ -3,6 +3,7 @@ import cli
 import io
 import system
 import server/wal
+import storage/events { Report }
 import storage/store
 import ./commands { Refusal }
 import ./input { BadInput }
@@ -23,6 +24,10 @@ type Command =
   | retire(model: input.Name, generation: Int)  // stop matching devices to a generation
   | show(model: input.Name, generation: Int)    // print a generation's settings
   | generations(model: input.Name?)             // list the generations
+  // record all that a device runs
+  | report(model: input.Name, device: input.Name, settings: List<Text>)
+  | matches(model: input.Name?)  // list each device's nearest generation
+  | plan(device: input.Name)     // print what would move a device onto its nearest generation
 
 Options is cli.Cli { store as "STORE", command as "COMMAND" }
 
@@ -33,6 +38,10 @@ fn run(folder: Path, command: Command) -> Text {
     :retire(model, number) => commands.retire(folder, model, number)
     :show(model, number) => commands.show(folder, model, number)
     :generations(model) => commands.generations(folder, model)
+    :report(model, device, settings) =>
+      commands.report(folder, [Report { device, model, settings: input.parse_settings(settings) }])
+    :matches(model) => commands.matches(folder, model)
+    :plan(device) => commands.plan(folder, device)
   }
 }
 

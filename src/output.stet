@@ -1,6 +1,6 @@
 // The lines that the commands print.
-import matching/fleet { Generation }
-import matching/settings { Settings }
+import matching/fleet { Generation, Match }
+import matching/settings { Plan, Settings }
 
 // Returns a name or a value as one word. Anything that could be misread, or could forge a line of a
 // report, is put in quotes and escaped.
@@ -32,4 +32,28 @@ pub fn generation_line(model: Str, generation: Generation) -> Text {
 pub fn setting_lines(settings: Settings) -> Text {
   entries = settings.entry_list().sorted_by(entry => entry.key[..])
   entries.map(entry => "  {shown(entry.key)}={shown(entry.value)}\n").join("")
+}
+
+pub fn match_line(device: Str, model: Str, nearest: Match?) -> Text {
+  found = nearest else return "{shown(device)}: {shown(model)} has no active generation\n"
+  "{shown(device)}: {title(model, found.number)}, distance {found.distance}\n"
+}
+
+pub fn moved_line(device: Str, old_model: Str, new_model: Str) -> Text {
+  "{shown(device)}: model changed from {shown(old_model)} to {shown(new_model)}\n"
+}
+
+pub fn plan_lines(steps: Plan, running: Settings) -> Text {
+  var lines = ""
+  for name in steps.keys().sorted() {
+    action = match steps[name] {
+      :set(value) => "set {shown(name)}={shown(value)}"
+      :remove => "remove {shown(name)}"
+    }
+
+    now = if running.get(name) is some(value) { "now {shown(value)}" } else { "missing" }
+    lines.add("  {action} ({now})\n")
+  }
+
+  lines
 }
