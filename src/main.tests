@@ -1,5 +1,8 @@
 // These tests run the real main on a simulated machine.
-import server/scenarios { CommandResult, run_command }
+import server/scenarios {
+  CommandResult, check_all_or_nothing, check_concurrent, power_loss, read_file_bytes, run_command,
+  set_disk_fault, write_file,
+}
 
 with scenarios
 
@@ -130,5 +133,104 @@ test "a report with another model moves the device, and says so" {
       == "well: model changed from px to qx\nwell: qx generation 1, distance 1\n"
     expect ask("matches px") == ""
     expect_error("matches zx", 1, "there's no model zx")
+  })
+}
+
+// A store with two generations, and a device that's nearest to the first.
+fn with_small_fleet(scene: fn()) {
+  with_store(() => {
+    _ = ask("approve px rpm=1 mode=auto")
+    _ = ask("approve px rpm=2 mode=off")
+    _ = ask("report px well rpm=3 mode=auto")
+    scene()
+  })
+}
+
+const views: List<Text> = ["db generations", "db matches", "db plan well"]
+
+// Every command that writes, and one that reads.
+table Action    | arguments: Str {
+  approve       | "db approve px rpm=3 mode=auto"
+  approve_other | "db approve px rpm=4 mode=auto"
+  retire        | "db retire px 1"
+  report        | "db report px well rpm=2"
+  plan          | "db plan well"
+}
+
+test "whatever fails, a command happens whole or not at all" {
+  set_time_limit(120s)
+  action: Action = each(:approve, :retire, :report)
+  with_small_fleet(() => check_all_or_nothing(action.arguments, reads: views))
+}
+
+test "two commands at once act as if one ran after the other" (first: Action, second: Action) {
+  set_time_limit(120s)
+  with_small_fleet(() => check_concurrent(first.arguments, second.arguments, reads: views))
+}
+
+test "a generation that a match has named survives a power cut, and keeps its number" {
+  set_time_limit(120s)
+  with_small_fleet(() => {
+    var answers = ""
+    simulate(() => {
+      answers.add(run_command(Action.approve.arguments).stdout)
+      answers.add(run_command("db matches").stdout)
+    })
+
+    // If the approval was killed before its sync, this reads a record that isn't on the disk yet.
+    answers.add(run_command("db plan well").stdout)
+    power_loss()
+
+    next = run_command("db approve px rpm=9").stdout
+    if answers.contains("generation 3") {
+      expect next == "px generation 4 is approved\n"
+      expect ask("show px 3") == "px generation 3: active, 2 settings\n  mode=auto\n  rpm=3\n"
+    } else {
+      expect next == "px generation 3 is approved\n"
+    }
+  })
+}
+
+test "an init that was cut off can be run again" {
+  scenarios.run(main, autostart: false, () => {
+    simulate(() => { _ = run_command("db init") })
+    expect run_command("db init").exit_code == 0
+    expect ask("approve px rpm=1") == "px generation 1 is approved\n"
+    power_loss()
+    expect ask("generations") == "px generation 1: active, 1 setting\n"
+  })
+}
+
+test "a full disk refuses an approval, and uses up no number" {
+  with_small_fleet(() => {
+    set_disk_fault(:full)
+    refused = run_command(Action.approve.arguments)
+    expect refused.exit_code == 3 and refused.stdout == ""
+    expect refused.stderr.contains("nothing was saved")
+
+    // The log now has to be copied before it can be trusted, and there's no room for that.
+    unanswered = run_command("db matches")
+    expect unanswered.exit_code == 3 and unanswered.stdout == ""
+    expect unanswered.stderr.contains("the disk didn't confirm")
+
+    set_disk_fault(:ok)
+    expect run_command("db matches").stdout == "well: px generation 1, distance 1\n"
+    expect run_command("db approve px rpm=9").stdout == "px generation 3 is approved\n"
+  })
+}
+
+test "damage to the newest approval stops the store, so that its number isn't reused" {
+  with_small_fleet(() => {
+    _ = ask("approve px rpm=newest")
+    var log = read_file_bytes("db/log.0") else panic("a new store uses its first file")
+    at = log.find_bytes("newest") else panic("the log holds the value")
+    harm = each("damaged", "cut short")
+    if harm == "damaged" { log[at] = 'N' } else { log.truncate(at) }
+    write_file("db/log.0", log)
+
+    for command in ["approve px rpm=9", "matches", "init"] {
+      refused = run_command("db {command}")
+      expect refused.exit_code == 3 and refused.stdout == "" and refused.stderr.contains(harm)
+    }
   })
 }
