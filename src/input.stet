@@ -1,5 +1,8 @@
 // Reads what the engineer gives the command.
+import io
+import json { Json }
 import matching/settings { Settings }
+import storage/events { Report }
 import ./output { shown }
 
 pub type Name = Text where not it.is_empty(), "can't be empty"
@@ -20,4 +23,32 @@ pub fn parse_settings(arguments: [Text]) -> Settings {
   }
 
   settings
+}
+
+data ReportLine { device: Name, model: Name, settings: Settings }
+  where not settings.has(""), "a setting's name can't be empty"
+
+ReportLine is Json
+
+// Reads a report from each line of the file, or of standard input if there's no file.
+pub fn read_reports(file: Path?) -> List<Report> {
+  var reports = List<Report>(), devices = Set<Text>(), line_number = 0
+  io.reader_or_stdin(file).each_line(line => {
+    line_number += 1
+    if line.trim().is_empty() { return }
+    ReportLine { device, model, settings } = json.decode_strict<ReportLine>(line) catch e {
+      fail BadInput { message: "line {line_number}: {e}" }
+    }
+
+    // Reports carry no time, so there's no telling which of two is the current one.
+    if not devices.add(device) {
+      fail BadInput { message: "line {line_number}: {shown(device)} is given twice" }
+    }
+
+    reports.push(Report { device, model, settings })
+  }) catch io.Error(e) {
+    fail BadInput { message: "{e}" }
+  }
+
+  reports
 }

@@ -26,6 +26,7 @@ type Command =
   | generations(model: input.Name?)             // list the generations
   // record all that a device runs
   | report(model: input.Name, device: input.Name, settings: List<Text>)
+  | load(file: cli.FileOrDash)   // record many reports, given as a line of JSON each
   | matches(model: input.Name?)  // list each device's nearest generation
   | plan(device: input.Name)     // print what would move a device onto its nearest generation
 
@@ -40,6 +41,7 @@ fn run(folder: Path, command: Command) -> Text {
     :generations(model) => commands.generations(folder, model)
     :report(model, device, settings) =>
       commands.report(folder, [Report { device, model, settings: input.parse_settings(settings) }])
+    :load(file) => commands.report(folder, input.read_reports(file.path()))
     :matches(model) => commands.matches(folder, model)
     :plan(device) => commands.plan(folder, device)
   }

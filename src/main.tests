@@ -234,3 +234,45 @@ test "damage to the newest approval stops the store, so that its number isn't re
     }
   })
 }
+
+const two_reports = """
+  \{"device": "well", "model": "px", "settings": \{"rpm": "2", "mode": "off"}}
+
+  \{"device": "north dam", "model": "px", "settings": \{"rpm": "1", "mode": "a\\nb"}}
+  """
+
+test "load records many reports, from a file or from standard input" {
+  with_small_fleet(() => {
+    write_file("reports", two_reports)
+    expect run_command("db load {each("reports", "-")}", input: two_reports) == CommandResult {
+      stdout: "well: px generation 2, distance 0\n\"north dam\": px generation 1, distance 1\n",
+    }
+
+    expect ask("plan 'north dam'").ends_with("  set mode=auto (now \"a\\u\{a}b\")\n")
+  })
+}
+
+table BadLine | text: Str                                      | message: Str {
+  not_json    | `rpm=1`                                        | `must be JSON, but has a syntax error at byte 0`
+  number      | `{"device":"a","model":"px","settings":{"rpm":1}}` | `"settings.*": must be a string`
+  no_settings | `{"device":"a","model":"px"}`                  | `"settings": is needed`
+  no_name     | `{"device":"a","model":"px","settings":{"":"1"}}` | `a setting's name can't be empty`
+  no_device   | `{"device":"","model":"px","settings":{}}`     | `"device": can't be empty`
+  two_values  | `{"device":"a","model":"px","settings":{"b":"1","b":"2"}}` | `"settings.*": appears twice`
+  two_reports | `{"device":"well","model":"px","settings":{}}` | `well is given twice`
+}
+
+test "one bad line refuses the whole file" {
+  bad = each(BadLine.all)
+  with_small_fleet(() => {
+    write_file("reports", "{two_reports}\n{bad.text}")
+    expect_error("load reports", 2, "line 4: {bad.message}")
+    expect_error("load absent", 2, `"absent": no such file or folder`)
+    expect ask("matches") == "well: px generation 1, distance 1\n"
+  })
+}
+
+test "whatever fails, a load keeps all of its reports or none" {
+  set_time_limit(120s)
+  with_small_fleet(() => check_all_or_nothing("db load -", input: two_reports, reads: views))
+}
