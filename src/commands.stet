@@ -96,6 +96,11 @@ pub fn plan(folder: Path, device: Text) -> Text {
   match_line(fleet, device) + output.plan_lines(steps, latest.settings)
 }
 
+pub fn compact(folder: Path) -> Text {
+  store.compact(folder)
+  "the store is compacted\n"
+}
+
 fn match_line(fleet: Fleet, device: Text) -> Text {
   latest = fleet.latest_report(device) else panic("only a device that has reported is matched")
   output.match_line(device, latest.model, fleet.nearest(device))

@@ -26,9 +26,10 @@ type Command =
   | generations(model: input.Name?)             // list the generations
   // record all that a device runs
   | report(model: input.Name, device: input.Name, settings: List<Text>)
-  | load(file: cli.FileOrDash)   // record many reports, given as a line of JSON each
+  | load(file: cli.FileOrDash)  // record many reports, given as a line of JSON each
   | matches(model: input.Name?)  // list each device's nearest generation
-  | plan(device: input.Name)     // print what would move a device onto its nearest generation
+  | plan(device: input.Name)  // print what would move a device onto its nearest generation
+  | compact  // drop replaced reports from the log now, which otherwise happens as it grows
 
 Options is cli.Cli { store as "STORE", command as "COMMAND" }
 
@@ -44,6 +45,7 @@ fn run(folder: Path, command: Command) -> Text {
     :load(file) => commands.report(folder, input.read_reports(file.path()))
     :matches(model) => commands.matches(folder, model)
     :plan(device) => commands.plan(folder, device)
+    :compact => commands.compact(folder)
   }
 }
 
@@ -52,6 +54,7 @@ fn describe(failure: store.Failure) -> Text {
     :no_store => "there's no store in that folder; `init` makes one"
     :unreadable(reason) => "can't open the store: {reason}"
     :not_saved(reason) => "nothing was saved: {reason}"
+    :not_compacted => "the log couldn't be rewritten, but nothing was lost"
     :unconfirmed => "the disk didn't confirm that the store is safe, so a change may or may not be kept; run the command again once the disk has room and works"
   }
 }

@@ -154,6 +154,7 @@ table Action    | arguments: Str {
   approve_other | "db approve px rpm=4 mode=auto"
   retire        | "db retire px 1"
   report        | "db report px well rpm=2"
+  compact       | "db compact"
   plan          | "db plan well"
 }
 
@@ -275,4 +276,36 @@ test "one bad line refuses the whole file" {
 test "whatever fails, a load keeps all of its reports or none" {
   set_time_limit(120s)
   with_small_fleet(() => check_all_or_nothing("db load -", input: two_reports, reads: views))
+}
+
+fn saved_bytes() -> List<u8> {
+  ["db/log.0", "db/log.1"]
+    .map(path => read_file_bytes(path) else panic("a log has two files"))
+    .join([])
+}
+
+test "compaction drops replaced reports, and a retired number stays used" {
+  with_small_fleet(() => {
+    _ = ask("report px well rpm=outdated")
+    _ = ask("report px well rpm=2")
+    _ = ask("retire px 2")
+    expect saved_bytes().contains("outdated")
+    expect ask("compact") == "the store is compacted\n"
+    expect not saved_bytes().contains("outdated")
+    expect ask("matches") == "well: px generation 1, distance 2\n"
+    expect ask("approve px rpm=9") == "px generation 3 is approved\n"
+  })
+}
+
+test "whatever fails during a compaction, nothing is lost" {
+  set_time_limit(120s)
+  with_small_fleet(() => {
+    _ = ask("retire px 2")
+    before = views.map(view => run_command(view).stdout)
+    simulate(() => { _ = run_command("db compact") })
+    expect views.map(view => run_command(view).stdout) == before
+    expect run_command("db approve px rpm=9").stdout == "px generation 3 is approved\n"
+    power_loss()
+    expect ask("show px 3") == "px generation 3: active, 1 setting\n  rpm=9\n"
+  })
 }

@@ -16,11 +16,14 @@ pub type Failure =
   | unreadable(Text)
   | not_saved(Text)
   | unconfirmed  // The change, if there was one, may or may not survive.
+  | not_compacted
+
+type Compaction = when_due | now
 
 // Makes an empty store, unless the folder has one already.
 pub fn create(folder: Path) {
   io.make_folders(folder) catch e { fail Failure.not_saved("{e}") }
-  _ = run_locked(folder, _ => none)
+  _ = run_locked(folder, :when_due, _ => none)
 }
 
 // Returns the fleet, once all of it is safe on disk.
@@ -29,21 +32,33 @@ pub fn load(folder: Path) -> Fleet { change(folder, _ => none) }
 // Saves the event that `decide` returns, if any, and returns the fleet once all of it is safe on
 // disk. Other commands wait meanwhile.
 pub fn change<E>(folder: Path, decide: fn(Fleet) -> Event? fails E) -> Fleet {
-  // The log would start afresh in a mistyped folder, and give out generation 1 again.
-  if not has_log(folder) { fail Failure.no_store }
-  run_locked(folder, decide)
+  check_exists(folder)
+  run_locked(folder, :when_due, decide)
 }
 
-fn has_log(folder: Path) -> Bool {
-  (io.exists("{folder}/{log_name}.0") or io.exists("{folder}/{log_name}.1")) catch e {
+// Rewrites the log without the reports that later ones have replaced.
+pub fn compact(folder: Path) {
+  check_exists(folder)
+  _ = run_locked(folder, :now, _ => none)
+}
+
+// The log would start afresh in a mistyped folder, and give out generation 1 again.
+fn check_exists(folder: Path) {
+  has_log = (io.exists("{folder}/{log_name}.0") or io.exists("{folder}/{log_name}.1")) catch e {
     fail Failure.unreadable("{e}")
   }
+
+  if not has_log { fail Failure.no_store }
 }
 
 // This uses a `wal.Writer`, and not the simpler `BlockingLog`, because only a Writer notes the
 // log's length when it closes. Without that, damage to the last record would pass for a torn write,
 // and a confirmed generation would vanish and have its number reused.
-fn run_locked<E>(folder: Path, decide: fn(Fleet) -> Event? fails E) -> Fleet {
+fn run_locked<E>(
+  folder: Path,
+  compaction: Compaction,
+  decide: fn(Fleet) -> Event? fails E,
+) -> Fleet {
   // It only returns once the log has confirmed its latest record, and it writes nothing after that.
   claim if succeeds { wal.wait_synced returned true and wal.write never failed }
   claim before wal.wait_synced(number) { last wal.last_seq returned latest and latest == number }
@@ -61,7 +76,7 @@ fn run_locked<E>(folder: Path, decide: fn(Fleet) -> Event? fails E) -> Fleet {
 
   with wal.Wal = edit log {
     if decide(fleet) is some(event) { append(edit fleet, event) }
-    make_durable(fleet)
+    make_durable(fleet, compaction)
   }
 
   fleet
@@ -75,14 +90,15 @@ fn append(edit fleet: Fleet, take event: Event) {
 
 // Syncs the log and closes it. A command that only reads needs this too: it may have replayed a
 // record from one that was killed before its sync, and a power cut could still take that away.
-fn make_durable(fleet: Fleet) {
-  is_synced = tasks.cancel_when(
+fn make_durable(fleet: Fleet, compaction: Compaction) {
+  tasks.cancel_when(
     () => {
-      synced = wal.wait_synced(wal.last_seq())
-
-      // A checkpoint that fails leaves the old log in use, and the next command tries again.
-      if synced and wal.is_checkpoint_due() { _ = wal.checkpoint_now() }
-      synced
+      if not wal.wait_synced(wal.last_seq()) { fail Failure.unconfirmed }
+      match compaction {
+        :now => if not wal.checkpoint_now() { fail Failure.not_compacted }
+        // If this fails, the old log stays in use, and the next command tries again.
+        :when_due => if wal.is_checkpoint_due() { _ = wal.checkpoint_now() }
+      }
     },
     () => wal.run_writer(
       checkpoint => {
@@ -92,6 +108,4 @@ fn make_durable(fleet: Fleet) {
       record => bytes.try_decode<Event>(record) is not none,
     ),
   )
-
-  if not is_synced { fail Failure.unconfirmed }
 }
