@@ -1,0 +1,66 @@
+#!/usr/bin/env python3
+"""Loads a large fleet into the built program several times, and checks its matches."""
+import json
+import os
+import random
+import subprocess
+
+DEVICES = int(os.environ.get("DEVICES", 20_000))
+MODELS, GENERATIONS, SETTINGS, LOADS = 4, 25, 50, 6
+random.seed(1)
+
+
+def ask(*arguments):
+    command = [os.environ["PROGRAM"], "db", *arguments]
+    return subprocess.run(command, check=True, stdout=subprocess.PIPE, text=True).stdout
+
+
+def drifted(settings):
+    changed = dict(settings)
+    for _ in range(3):
+        changed[f"setting{random.randrange(SETTINGS + 5)}"] = str(random.randrange(3))
+    changed.pop(f"setting{random.randrange(SETTINGS * 2)}", None)
+    return changed
+
+
+def distance(running, wanted):
+    return len({name for name, _ in running.items() ^ wanted.items()})
+
+
+def store_size():
+    return sum(entry.stat().st_size for entry in os.scandir("db"))
+
+
+ask("init")
+history = {f"model{n}": {} for n in range(MODELS)}
+for model, generations in history.items():
+    settings = {f"setting{n}": "0" for n in range(SETTINGS)}
+    for number in range(1, GENERATIONS + 1):
+        settings = generations[number] = {**drifted(settings), "revision": str(number)}
+        answer = ask("approve", model, *(f"{name}={value}" for name, value in settings.items()))
+        assert answer == f"{model} generation {number} is approved\n", answer
+    for number in range(5, GENERATIONS + 1, 5):
+        ask("retire", model, str(number))
+
+reports = []
+for n in range(DEVICES):
+    model = f"model{n % MODELS}"
+    settings = drifted(history[model][random.randint(1, GENERATIONS)])
+    reports.append({"device": f"pump{n}", "model": model, "settings": settings})
+with open("reports.jsonl", "w") as file:
+    file.writelines(json.dumps(report) + "\n" for report in reports)
+
+ask("load", "reports.jsonl")
+one_load = store_size()
+for _ in range(LOADS - 1):
+    ask("load", "reports.jsonl")
+assert store_size() < 4 * one_load, "the log wasn't compacted as it grew"
+
+matches = dict(line.split(": ") for line in ask("matches").splitlines())
+assert len(matches) == DEVICES
+for report in reports[::7]:
+    active = [item for item in history[report["model"]].items() if item[0] % 5 != 0]
+    best, newest = min((distance(report["settings"], wanted), -number) for number, wanted in active)
+    assert matches[report["device"]] == f"{report['model']} generation {-newest}, distance {best}"
+
+assert ask("approve", "model0", "rpm=1") == f"model0 generation {GENERATIONS + 1} is approved\n"
