@@ -8,3 +8,5 @@ folder src/storage trusted
 limits src/main.stet
   may read args
   may edit $1
+  only src/storage/store may use files except files.read
+  only src/main may use Stdout, Console

@@ -1,4 +1,6 @@
 // The command line: it reads the arguments, runs one command and prints its answer.
+must only panic explicitly
+
 import cli
 import io
 import system
