@@ -6,8 +6,8 @@ SPEC.md leaves these open. Each is followed by what the program does today.
 - **Does a setting that only one side has count as differing?** Yes. The plan adds one that the
   device lacks, and removes one that the generation lacks.
 - **Are `50` and `50.0` the same value?** No. Names and values are text, and are compared exactly.
-- **Must a match be stored?** It isn't. Approvals, retirements and reports are stored, and a match is
-  worked out from them when it's asked for, so it can't be stale or outlive its generation.
+- **Must a match be stored?** It isn't. Approvals, retirements and reports are stored, and a match
+  is worked out from them when it's asked for, so it can't be stale or outlive its generation.
 - **Is a number used up by an approval that a crash cut off?** Only if the approval survived. If it
   didn't, nobody was ever shown that number, and the next approval gets it.
 - **May a model's last active generation be retired?** Yes, since a bad baseline has to be
@@ -22,3 +22,21 @@ SPEC.md leaves these open. Each is followed by what the program does today.
 5. A match's distance is the number of settings that differ.
 6. Following a plan puts the device exactly on its generation, and touches nothing that was right.
 7. What a command has confirmed is kept. One that's cut off happens whole or not at all.
+
+## Other rules
+- Approving the same settings as the model's newest generation, while that one is active, adds
+  nothing and answers with its number. The same settings as any other generation get a new number.
+- A generation needs at least one setting. A report may have none.
+- Retiring a generation again succeeds, and changes nothing.
+- A device may report before its model has any generation.
+- A device's name is unique across the fleet. A report that gives another model moves it to that
+  model, and the answer says so.
+- A name can't be empty, though a value can. A setting that's given twice is refused, and so is a
+  device that's in one `load` file twice.
+- In a `load` file, values are JSON strings, unknown fields are refused and blank lines are skipped.
+- Models, devices and settings are listed in byte order, and `load` answers in the file's order.
+- A name or value that's empty, or has a space, `"`, `\`, `=` or a control character, is printed in
+  quotes, with escapes.
+- A command that only reads still needs to write to the store's folder, to confirm that the log is
+  safe. On a full disk it may exit with 3 and no answer, until there's room for a copy of the log.
+- The log reports on standard error when it's created, repaired or rewritten.

@@ -1,4 +1,78 @@
 # baselines
 
-Keeps the approved configuration baselines of each pump controller model, and matches each device to
-its nearest one. SPEC.md describes it.
+Keeps the approved configuration baselines of each pump controller model, as numbered generations.
+It matches each device to its nearest generation, and lists the settings that would move it there.
+It never names a generation that a crash or a power cut could take away.
+
+## Running it
+`stet build` writes the program to tmp/main, and `stet release` to out/main. Below, it's called
+`baselines`. Its first argument is the store's folder.
+
+    $ baselines db init
+    the store is ready
+    $ baselines db approve PX-200 rpm=1400 mode=auto
+    PX-200 generation 1 is approved
+    $ baselines db approve PX-200 rpm=1500 mode=auto cutoff=9
+    PX-200 generation 2 is approved
+    $ baselines db report PX-200 well-7 rpm=1400 mode=auto debug=on
+    well-7: PX-200 generation 1, distance 1
+    $ baselines db retire PX-200 1
+    PX-200 generation 1 is retired
+    $ baselines db plan well-7
+    well-7: PX-200 generation 2, distance 3
+      set cutoff=9 (missing)
+      remove debug (now on)
+      set rpm=1500 (now 1400)
+    $ echo '{"device": "dam-2", "model": "PX-200", "settings": {"rpm": "1500", "mode": "auto"}}' | baselines db load -
+    dam-2: PX-200 generation 2, distance 1
+    $ baselines db matches
+    dam-2: PX-200 generation 2, distance 1
+    well-7: PX-200 generation 2, distance 3
+
+| Command | What it does |
+|-|-|
+| `init` | Makes an empty store, unless there is one. No other command does. |
+| `approve MODEL NAME=VALUE...` | Approves the model's next generation. |
+| `retire MODEL GENERATION` | Stops matching devices to a generation, for good. |
+| `generations [MODEL]` | Lists the generations. |
+| `show MODEL GENERATION` | Prints a generation's settings. |
+| `report MODEL DEVICE NAME=VALUE...` | Records all that a device runs, in place of its last report. |
+| `load FILE` | Records a report from each line of JSON, all or none. `-` is standard input. |
+| `matches [MODEL]` | Lists each device's nearest generation. |
+| `plan DEVICE` | Prints what would move a device onto its nearest generation. |
+| `compact` | Drops replaced reports from the log now. That also happens as the log grows. |
+
+It exits with 1 if it refuses a request, 2 for malformed input, 3 if the store can't be used, and 4
+if the work was done but the answer couldn't be printed. Commands take turns, and one that was cut
+off can be run again. To back up a store, copy its whole folder while no command is running.
+
+Every command reads the whole store into memory. With 100,000 devices of 50 settings each, and 20
+active generations for each model, `plan` takes under a second, `matches` 2 seconds and `load`
+3 seconds, in 0.6 to 1.9 GB of memory.
+
+## What's proved
+- A match is to a generation of the device's own model that isn't retired. No other is closer, ties
+  go to the newer one, and a device has a match whenever its model has such a generation.
+- A plan has a step for each setting that differs and for no other, and following it gives exactly
+  the matched generation's settings. The match's distance is the number of those steps.
+- In memory, an approval takes the model's next number, and no later approval, retirement or report
+  removes that generation, changes its settings or brings it out of retirement. Replaying a saved
+  approval gives it the same number and settings, or is refused.
+- No answer is printed until the log has confirmed that all of its records are on disk. That relies
+  on the log library's own proofs, and on a disk that keeps what it syncs.
+
+## What's only tested
+- That the whole store comes back after a crash or a compaction, so that numbers aren't reused and
+  settings don't change across one, and that a command happens whole or not at all. The tests
+  simulate kills, power cuts, failing disks and simultaneous commands, and damage the log. A script
+  also kills the real program.
+- Reading the input, choosing the event to save, listing the devices and wording the answers. Random
+  series of commands are compared with a plain version of the spec, and so is a large fleet.
+
+Each time the store is opened, the log's checksums and the order of its generation numbers are
+checked. If either is wrong, the command stops.
+
+## Layout
+- src/matching has the fleet and the rules, and can do no I/O.
+- src/storage has the log's events, and the store that saves and replays them.
+- The files directly in src are the command.
