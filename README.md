@@ -70,7 +70,8 @@ active generations for each model, `plan` takes under a second, `matches` 2 seco
   series of commands are compared with a plain version of the spec, and so is a large fleet.
 
 Each time the store is opened, the log's checksums and the order of its generation numbers are
-checked. If either is wrong, the command stops.
+checked. If either is wrong, the command stops. The exception is a bad last record right after a
+crash, which is taken for an unfinished write and dropped.
 
 ## Layout
 - src/matching has the fleet and the rules, and can do no I/O.
