@@ -22,6 +22,7 @@ SPEC.md leaves these open. Each is followed by what the program does today.
 5. A match's distance is the number of settings that differ.
 6. Following a plan puts the device exactly on its generation, and touches nothing that was right.
 7. What a command has confirmed is kept. One that's cut off happens whole or not at all.
+8. Compacting the log never changes an answer.
 
 ## Other rules
 - Approving the same settings as the model's newest generation, while that one is active, adds
@@ -29,6 +30,8 @@ SPEC.md leaves these open. Each is followed by what the program does today.
 - A generation needs at least one setting. A report may have none.
 - Retiring a generation again succeeds, and changes nothing.
 - A device may report before its model has any generation.
+- A model exists while it has a generation, retired or not, or a device. So one that was only named
+  by mistake in a report is gone once its devices have reported another.
 - A device's name is unique across the fleet. A report that gives another model moves it to that
   model, and the answer says so.
 - A name can't be empty, though a value can. A setting that's given twice is refused, and so is a

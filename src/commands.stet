@@ -107,9 +107,8 @@ fn match_line(fleet: Fleet, device: Text) -> Text {
 }
 
 fn chosen_models(fleet: Fleet, only_model: Text?) -> List<Text> {
-  names = fleet.model_names()
-  model = only_model else return names
-  if not names.has(model) { fail Refusal { message: "there's no model {shown(model)}" } }
+  model = only_model else return fleet.model_names()
+  if not fleet.has_model(model) { fail Refusal { message: "there's no model {shown(model)}" } }
   [model]
 }
 

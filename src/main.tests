@@ -297,6 +297,18 @@ test "compaction drops replaced reports, and a retired number stays used" {
   })
 }
 
+test "a model with no generation goes with its last device, compacted or not" {
+  with_store(() => {
+    _ = ask("report PX-20 w rpm=1")
+    expect ask("matches PX-20") == "w: PX-20 has no active generation\n"
+    expect ask("generations PX-20") == ""
+    _ = ask("report PX-200 w rpm=1")
+    if each(false, true) { _ = ask("compact") }
+    expect_error("matches PX-20", 1, "there's no model PX-20")
+    expect_error("generations PX-20", 1, "there's no model PX-20")
+  })
+}
+
 test "whatever fails during a compaction, nothing is lost" {
   set_time_limit(120s)
   with_small_fleet(() => {

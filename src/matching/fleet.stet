@@ -197,9 +197,16 @@ pub fn Fleet.plan_for(self, device: Text) -> Plan? {
   plan(report.settings, target.settings)
 }
 
-// Returns the name of every model that an approval or a report has named, sorted.
+// Returns whether the model has a generation or a device. One that had only devices, which have all
+// moved to other models, is still in `models`. But a compaction drops it, so it mustn't show.
+pub fn Fleet.has_model(self, model: Text) -> Bool {
+  id = @models.find(model) else return false
+  not @models.at(id).generations.is_empty() or not @device_models.members_of(id).is_empty()
+}
+
+// Returns the name of every model that has a generation or a device, sorted.
 pub fn Fleet.model_names(self) -> List<Text> {
-  @models.by_id.values.map(model => model.name).sorted()
+  @models.by_id.values.map(model => model.name).filter(name => @has_model(name)).sorted()
 }
 
 // Returns the names of the model's devices, sorted.

@@ -16,7 +16,7 @@ test "a log that repeats a number, skips one or retires an unknown one is refuse
 type Name = a | b | c
 type Action = approve(Name, Settings) | retire(Name, u8) | report(Name, Name, Settings)
 
-test "a snapshot rebuilds every generation and every report" (actions: List<Action>) {
+test "a snapshot rebuilds every model, generation and report" (actions: List<Action>) {
   var fleet = Fleet.new(), rebuilt = Fleet.new()
   for action in actions {
     match action {
@@ -27,8 +27,11 @@ test "a snapshot rebuilds every generation and every report" (actions: List<Acti
   }
 
   snapshot(fleet, event => { expect replay(edit rebuilt, bytes.encode(event)) })
+  expect rebuilt.model_names() == fleet.model_names()
   for each_name in Name.all {
     name: Text = each_name.name
+    expect rebuilt.device_names(name) == fleet.device_names(name)
+    expect rebuilt.nearest(name) == fleet.nearest(name)
     expect rebuilt.latest_report(name) == fleet.latest_report(name)
     expect rebuilt.last_number(name) == fleet.last_number(name)
     for number in 1..=fleet.last_number(name) {
