@@ -253,6 +253,16 @@ test "load records many reports, from a file or from standard input" {
   })
 }
 
+test "a load with no reports changes nothing" {
+  with_small_fleet(() => {
+    before = views.map(view => run_command(view))
+    write_file("reports", each("", "\n \n"))
+    expect ask("load reports") == ""
+    expect views.map(view => run_command(view)) == before
+    expect ask("approve px rpm=9") == "px generation 3 is approved\n"
+  })
+}
+
 table BadLine | text: Str                                      | message: Str {
   not_json    | `rpm=1`                                        | `must be JSON, but has a syntax error at byte 0`
   number      | `{"device":"a","model":"px","settings":{"rpm":1}}` | `"settings.*": must be a string`

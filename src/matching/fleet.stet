@@ -41,7 +41,7 @@ pub type Fleet {
   claim every method { keeps_history(old self, self) }
 
 // Every generation keeps its number and its settings, and a retired one stays retired.
-spec fn keeps_history(before: Fleet, after: Fleet) -> Bool {
+pub spec fn keeps_history(before: Fleet, after: Fleet) -> Bool {
   every model: Text {
     every number: Int {
       if before.generation(model, number) is some(was) {
@@ -51,6 +51,36 @@ spec fn keeps_history(before: Fleet, after: Fleet) -> Bool {
       }
     }
   }
+}
+
+pub spec fn has_same_generations(before: Fleet, after: Fleet) -> Bool {
+  every model: Text {
+    every number: Int {
+      identical(after.generation(model, number), before.generation(model, number))
+    }
+  }
+}
+
+// Every generation but this one is as it was, and no other has been added.
+pub spec fn keeps_other_generations(before: Fleet, after: Fleet, model: Text, number: Int) -> Bool {
+  every other: Text {
+    every other_number: Int {
+      (other == model and other_number == number)
+        or identical(after.generation(other, other_number), before.generation(other, other_number))
+    }
+  }
+}
+
+pub spec fn has_same_reports(before: Fleet, after: Fleet) -> Bool {
+  every device: Text {
+    identical(after.latest_report(device), before.latest_report(device))
+  }
+}
+
+pub spec fn has_report(fleet: Fleet, device: Text, model: Text, settings: Settings) -> Bool {
+  fleet.latest_report(device) is some(report)
+    and report.model == model
+    and identical(report.settings, settings)
 }
 
 pub fn Fleet.new() -> Fleet { Fleet {} }
@@ -78,16 +108,8 @@ pub fn Fleet.approve(edit self, model: Text, take settings: Settings) -> Int {
   claim @generation(model, result) is some(added)
     and identical(added.settings, old settings)
     and not added.is_retired
-  claim every other: Text {
-    every number: Int {
-      (other == model and number == result)
-        or identical(@generation(other, number), (old self).generation(other, number))
-    }
-  }
-
-  claim every device: Text {
-    identical(@latest_report(device), (old self).latest_report(device))
-  }
+  claim keeps_other_generations(old self, self, model, result)
+  claim has_same_reports(old self, self)
 
   model_id = @models.find_or_add_by(model, _ => Model { name: model })
   number = @models.at(model_id).generations.size + 1
@@ -103,16 +125,8 @@ pub fn Fleet.retire(edit self, model: Text, number: Int) -> Bool {
     @generation(model, number) is some(retired) and retired.is_retired
   }
 
-  claim every other: Text {
-    every other_number: Int {
-      (other == model and other_number == number)
-        or identical(@generation(other, other_number), (old self).generation(other, other_number))
-    }
-  }
-
-  claim every device: Text {
-    identical(@latest_report(device), (old self).latest_report(device))
-  }
+  claim keeps_other_generations(old self, self, model, number)
+  claim has_same_reports(old self, self)
 
   id = @generation_id(model, number) else return false
   @generations.at(id).is_retired = true
@@ -121,18 +135,12 @@ pub fn Fleet.retire(edit self, model: Text, number: Int) -> Bool {
 
 // Records what a device runs, in place of anything that it reported before.
 pub fn Fleet.report(edit self, device: Text, model: Text, take settings: Settings) {
-  claim @latest_report(device) is some(report)
-    and report.model == model
-    and identical(report.settings, old settings)
+  claim has_report(self, device, model, old settings)
   claim every other: Text {
     other == device or identical(@latest_report(other), (old self).latest_report(other))
   }
 
-  claim every other: Text {
-    every number: Int {
-      identical(@generation(other, number), (old self).generation(other, number))
-    }
-  }
+  claim has_same_generations(old self, self)
 
   model_id = @models.find_or_add_by(model, _ => Model { name: model })
   id = @devices.find_or_add_by(device, _ => Device { settings: Map() })

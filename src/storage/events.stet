@@ -2,7 +2,9 @@
 pub module
 
 import bytes { Bytes }
-import matching/fleet { Fleet }
+import matching/fleet {
+  Fleet, has_report, has_same_generations, has_same_reports, keeps_history, keeps_other_generations,
+}
 import matching/settings { Settings }
 
 // A command writes at most one event, so a crash keeps all of its work or none. Matches aren't
@@ -17,17 +19,51 @@ pub Event is Bytes { is_saved = true }
 
 claim every event: Event { bytes.try_decode<Event>(bytes.encode(event)) == event }
 
+// An approval has to take its model's next number, and a retirement has to name a generation.
+pub spec fn can_follow(fleet: Fleet, event: Event) -> Bool {
+  match event {
+    :approved(approval) => approval.number == fleet.last_number(approval.model) + 1
+    :retired(retirement) => fleet.generation(retirement.model, retirement.number) is not none
+    :reported(_) => true
+  }
+}
+
+// Says all that an event does to the fleet, and all that it leaves alone.
+pub spec fn leads_to(before: Fleet, event: Event, after: Fleet) -> Bool {
+  match event {
+    :approved(Approval { model, number, settings }) => after.generation(model, number)
+        is some(added)
+      and identical(added.settings, settings)
+      and not added.is_retired
+      and keeps_other_generations(before, after, model, number)
+      and has_same_reports(before, after)
+    :retired(Retirement { model, number }) => before.generation(model, number) is some(was)
+      and after.generation(model, number) is some(now)
+      and identical(now.settings, was.settings)
+      and now.is_retired
+      and keeps_other_generations(before, after, model, number)
+      and has_same_reports(before, after)
+    :reported(reports) =>
+      records_reports(before, reports, after) and has_same_generations(before, after)
+  }
+}
+
+// Each device has the last of these reports that names it, or else what it had before.
+pub spec fn records_reports(before: Fleet, reports: [Report], after: Fleet) -> Bool {
+  every device: Text {
+    if reports.last_where(report => report.device == device) is some(last) {
+      has_report(after, device, last.model, last.settings)
+    } else {
+      identical(after.latest_report(device), before.latest_report(device))
+    }
+  }
+}
+
 // Returns false, and changes nothing, if the event can't follow those that built the fleet.
 pub fn apply(edit fleet: Fleet, take event: Event) -> Bool {
-  claim result or identical(fleet, old fleet)
-
-  // An approval only ever takes the model's next number, and comes back under that number.
-  claim if old event is :approved(approval) {
-    result == (approval.number == (old fleet).last_number(approval.model) + 1)
-      and (not result
-        or (fleet.generation(approval.model, approval.number) is some(added)
-          and identical(added.settings, approval.settings)))
-  }
+  claim result == can_follow(old fleet, event)
+  claim if result { leads_to(old fleet, event, fleet) } else { identical(fleet, old fleet) }
+  claim keeps_history(old fleet, fleet)
 
   match take event {
     :approved(approval) => {
@@ -35,16 +71,30 @@ pub fn apply(edit fleet: Fleet, take event: Event) -> Bool {
       _ = fleet.approve(approval.model, approval.settings)
     }
     :retired(retirement) => return fleet.retire(retirement.model, retirement.number)
-    :reported(reports) => for report in take reports {
-      fleet.report(report.device, report.model, report.settings)
-    }
+    :reported(reports) => record_reports(edit fleet, reports)
   }
 
   true
 }
 
+fn record_reports(edit fleet: Fleet, take reports: List<Report>) {
+  claim records_reports(old fleet, reports, fleet) and has_same_generations(old fleet, fleet)
+
+  for done, report in take reports {
+    invariant records_reports(old fleet, (old reports)[..done], fleet)
+    invariant has_same_generations(old fleet, fleet)
+
+    fleet.report(report.device, report.model, report.settings)
+  }
+}
+
 // Returns false if the record isn't an event, or can't be applied.
 internal fn replay(edit fleet: Fleet, record: [u8]) -> Bool {
+  spec decoded = bytes.try_decode<Event>(record)
+  claim result == (decoded is some(event) and can_follow(old fleet, event))
+  claim if result { decoded is some(event) and leads_to(old fleet, event, fleet) }
+  claim keeps_history(old fleet, fleet)
+
   event = bytes.try_decode<Event>(record) else return false
   apply(edit fleet, event)
 }
