@@ -4,6 +4,7 @@ must only panic explicitly
 import cli
 import io
 import system
+import matching/fleet { Fleet }
 import server/wal
 import storage/events { Report }
 import storage/store
@@ -12,6 +13,14 @@ import ./input { BadInput }
 
 // No command answers until the log has confirmed that it's safe on disk.
 claim before io.write_stdout(_) { wal.wait_synced returned true }
+claim never uses Stdout except [io.write_stdout, cli.read, cli.report]
+
+// Only an event changes the fleet, and only `append` writes one to the log.
+claim never uses Fleet.approve except [events.apply]
+claim never uses Fleet.retire except [events.apply]
+claim never uses Fleet.report except [events.apply]
+claim never uses events.apply except [events.replay, store.append]
+claim never uses wal.write except [store.append]
 
 // Keeps each model's approved baselines, and matches each device to its nearest one.
 data Options {
@@ -36,6 +45,9 @@ type Command =
 Options is cli.Cli { store as "STORE", command as "COMMAND" }
 
 fn run(folder: Path, command: Command) -> Text {
+  claim wal.write.calls.size <= 1
+  claim if fails store.Failure.not_saved(_) { wal.write never returned _ }
+
   match command {
     :init => commands.init(folder)
     :approve(model, settings) => commands.approve(folder, model, input.parse_settings(settings))

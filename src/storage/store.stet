@@ -5,7 +5,7 @@ import bytes
 import io
 import system
 import tasks
-import matching/fleet { Fleet }
+import matching/fleet { Fleet, keeps_history }
 import server/wal
 import ./events { Event }
 
@@ -64,6 +64,12 @@ fn run_locked<E>(
   claim before wal.wait_synced(number) { last wal.last_seq returned latest and latest == number }
   claim before wal.write(_) { wal.last_seq never called }
 
+  // It writes at most one record, so a crash can't keep half of a command.
+  claim wal.write.calls.size <= 1
+
+  // It never says that nothing was saved once the log has taken a record.
+  claim if fails Failure.not_saved(_) { wal.write never returned _ }
+
   _lock = io.lock("{folder}/") catch e { fail Failure.unreadable("{e}") }
   var fleet = Fleet.new()
   var log = wal.open_existing(
@@ -83,6 +89,14 @@ fn run_locked<E>(
 }
 
 fn append(edit fleet: Fleet, take event: Event) {
+  // The log gets the very event that changed the fleet.
+  claim before wal.write(record) { record == bytes.encode(event) }
+  claim if succeeds {
+    wal.write returned _ and events.leads_to(old fleet, event, fleet)
+  }
+
+  claim keeps_history(old fleet, fleet)
+
   record = bytes.encode(event)
   if not events.apply(edit fleet, event) { panic("a command only decides on an event that fits") }
   _ = wal.write(record) catch e { fail Failure.not_saved("{e}") }
