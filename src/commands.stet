@@ -1,5 +1,5 @@
 // What each command does. Each returns its answer, which it takes from a fleet that's safe on disk.
-import matching/fleet { Fleet, Generation }
+import matching/fleet { Fleet, Generation, has_report }
 import matching/settings { Settings }
 import storage/events { Approval, Report, Retirement }
 import storage/store
@@ -13,6 +13,14 @@ pub fn init(folder: Path) -> Text {
 }
 
 pub fn approve(folder: Path, model: Text, settings: Settings) -> Text {
+  // The generation that it names is active, and has the settings that were asked for.
+  claim before title(_, number) {
+    last store.change returned saved
+      and saved.generation(model, number) is some(approved)
+      and approved.settings == settings
+      and not approved.is_retired
+  }
+
   if settings.is_empty() {
     fail Refusal { message: "a generation needs at least one setting" }
   }
@@ -33,6 +41,12 @@ pub fn approve(folder: Path, model: Text, settings: Settings) -> Text {
 }
 
 pub fn retire(folder: Path, model: Text, number: Int) -> Text {
+  claim if succeeds {
+    last store.change returned saved
+      and saved.generation(model, number) is some(retired)
+      and retired.is_retired
+  }
+
   _ = store.change(folder, before => {
     if find_generation(before, model, number).is_retired { return none }
     :retired(Retirement { model, number })
@@ -61,6 +75,14 @@ pub fn generations(folder: Path, only_model: Text?) -> Text {
 
 // Saves all of the reports or none, and answers with each one's match.
 pub fn report(folder: Path, reports: [Report]) -> Text {
+  claim if succeeds {
+    last store.change returned saved and every device: Text {
+      if reports.last_where(given => given.device == device) is some(latest) {
+        has_report(saved, device, latest.model, latest.settings)
+      }
+    }
+  }
+
   var lines = ""
   fleet = store.change(folder, before => {
     for each_report in reports {

@@ -47,6 +47,9 @@ Options is cli.Cli { store as "STORE", command as "COMMAND" }
 fn run(folder: Path, command: Command) -> Text {
   claim wal.write.calls.size <= 1
   claim if fails store.Failure.not_saved(_) { wal.write never returned _ }
+  claim if command is :init | :show(_, _) | :generations(_) | :matches(_) | :plan(_) | :compact {
+    wal.write never called
+  }
 
   match command {
     :init => commands.init(folder)
