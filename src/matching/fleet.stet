@@ -30,6 +30,9 @@ pub type Fleet {
     if @models.find(name) is some(id) { @models.at(id).name == name }
   }
   claim every id: Id<Model> {
+    if @models.get(id) is some(model) { @models.find(model.name) == id }
+  }
+  claim every id: Id<Model> {
     if @models.get(id) is some(model) {
       every position in 0..model.generations.size {
         @generations.get(model.generations[position]) is some(generation)
@@ -55,7 +58,7 @@ pub spec fn keeps_history(before: Fleet, after: Fleet) -> Bool {
 
 pub spec fn has_same_generations(before: Fleet, after: Fleet) -> Bool {
   every model: Text {
-    every number: Int {
+    after.last_number(model) == before.last_number(model) and every number: Int {
       identical(after.generation(model, number), before.generation(model, number))
     }
   }
@@ -64,10 +67,14 @@ pub spec fn has_same_generations(before: Fleet, after: Fleet) -> Bool {
 // Every generation but this one is as it was, and no other has been added.
 pub spec fn keeps_other_generations(before: Fleet, after: Fleet, model: Text, number: Int) -> Bool {
   every other: Text {
-    every other_number: Int {
-      (other == model and other_number == number)
-        or identical(after.generation(other, other_number), before.generation(other, other_number))
-    }
+    (other == model or after.last_number(other) == before.last_number(other))
+      and every other_number: Int {
+        (other == model and other_number == number)
+          or identical(
+            after.generation(other, other_number),
+            before.generation(other, other_number),
+          )
+      }
   }
 }
 
@@ -83,7 +90,17 @@ pub spec fn has_report(fleet: Fleet, device: Text, model: Text, settings: Settin
     and identical(report.settings, settings)
 }
 
-pub fn Fleet.new() -> Fleet { Fleet {} }
+pub spec fn is_empty(fleet: Fleet) -> Bool {
+  every name: Text {
+    fleet.last_number(name) == 0 and fleet.latest_report(name) is none
+  }
+}
+
+pub fn Fleet.new() -> Fleet {
+  claim is_empty(result)
+
+  Fleet {}
+}
 
 // Returns the number of the model's newest generation, retired or not, or 0 if it has none.
 pub fn Fleet.last_number(self, model: Text) -> Int {
@@ -208,17 +225,38 @@ pub fn Fleet.plan_for(self, device: Text) -> Plan? {
 // Returns whether the model has a generation or a device. One that had only devices, which have all
 // moved to other models, is still in `models`. But a compaction drops it, so it mustn't show.
 pub fn Fleet.has_model(self, model: Text) -> Bool {
+  claim result == (@last_number(model) > 0 or not @device_names(model).is_empty())
+
   id = @models.find(model) else return false
   not @models.at(id).generations.is_empty() or not @device_models.members_of(id).is_empty()
 }
 
 // Returns the name of every model that has a generation or a device, sorted.
 pub fn Fleet.model_names(self) -> List<Text> {
-  @models.by_id.values.map(model => model.name).filter(name => @has_model(name)).sorted()
+  claim every model: Text { result.has(model) == @has_model(model) }
+  claim every i in 0..result.size {
+    every j in 0..i { result[j] < result[i] }
+  }
+
+  names = @models.by_id.values.map(model => model.name)
+  prove every i in 0..names.size { @models.find(names[i]) == @models.by_id.id_at(i) }
+  prove every i in 0..names.size {
+    every j in 0..i { names[j] != names[i] }
+  }
+
+  names.filter(name => @has_model(name)).sorted()
 }
 
 // Returns the names of the model's devices, sorted.
 pub fn Fleet.device_names(self, model: Text) -> List<Text> {
+  claim every device: Text {
+    result.has(device) == (@latest_report(device) is some(report) and report.model == model)
+  }
+
+  claim every i in 0..result.size {
+    every j in 0..i { result[j] < result[i] }
+  }
+
   model_id = @models.find(model) else return []
   @device_models.members_of(model_id).map(id => copy @devices.name_of(id)).sorted()
 }

@@ -98,20 +98,3 @@ internal fn replay(edit fleet: Fleet, record: [u8]) -> Bool {
   event = bytes.try_decode<Event>(record) else return false
   apply(edit fleet, event)
 }
-
-// Passes `put` the events that rebuild the fleet. Retired generations are among them, since they
-// hold their numbers.
-internal fn snapshot(fleet: Fleet, put: fn(Event)) {
-  for model in fleet.model_names() {
-    for number in 1..=fleet.last_number(model) {
-      generation = fleet.generation(model, number) else panic("numbers have no gaps")
-      put(:approved(Approval { model, number, settings: generation.settings }))
-      if generation.is_retired { put(:retired(Retirement { model, number })) }
-    }
-
-    for device in fleet.device_names(model) {
-      latest = fleet.latest_report(device) else panic("a listed device has reported")
-      put(:reported([Report { device, model, settings: latest.settings }]))
-    }
-  }
-}

@@ -8,6 +8,7 @@ import tasks
 import matching/fleet { Fleet, keeps_history }
 import server/wal
 import ./events { Event }
+import ./snapshot
 
 const log_name = "log"
 
@@ -116,7 +117,7 @@ fn make_durable(fleet: Fleet, compaction: Compaction) {
     },
     () => wal.run_writer(
       checkpoint => {
-        events.snapshot(fleet, event => checkpoint.put(bytes.encode(event)))
+        _ = snapshot.write(fleet, event => checkpoint.put(bytes.encode(event)))
         true
       },
       record => bytes.try_decode<Event>(record) is not none,

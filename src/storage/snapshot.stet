@@ -1,0 +1,121 @@
+// The events that take the place of the whole log when it's compacted.
+part proofs/snapshot
+
+import matching/fleet { Fleet, is_empty }
+import ./events { Approval, Event, Report, Retirement, can_follow, leads_to }
+
+// The events that have been put so far. Only the proof keeps them.
+type Written = ProofOnly<List<Event>>
+
+// Passes `put` the events that rebuild the fleet. Retired generations are among them, since they
+// hold their numbers.
+internal fn write(fleet: Fleet, put: fn(Event)) -> Written {
+  claim every rebuilt: Fleet {
+    if builds(result, rebuilt) { is_same_fleet(fleet, rebuilt) }
+  }
+
+  var written: Written = proof_only([])
+  models = fleet.model_names()
+  for done, model in models {
+    invariant has_written(written, fleet, Progress { models: models[..done] })
+
+    spec start = Progress { models: models[..done], model }
+    last = fleet.last_number(model)
+    for number in 1..last + 1 {
+      invariant has_written(written, fleet, start.after(number - 1))
+
+      generation = fleet.generation(model, number) else panic("numbers have no gaps")
+      approval = Approval { model, number, settings: generation.settings }
+      proof approval_advances(fleet, start.after(number - 1), approval)
+      emit(edit written, :approved(approval), put)
+
+      spec approved = Progress { ..start.after(number - 1), approvals: number }
+      prove has_written(written, fleet, approved)
+      if generation.is_retired {
+        proof retirement_advances(fleet, approved, Retirement { model, number })
+        emit(edit written, :retired(Retirement { model, number }), put)
+      }
+    }
+
+    devices = fleet.device_names(model)
+    for at, device in devices {
+      invariant has_written(written, fleet, Progress {
+        ..start.after(last),
+        devices: devices[..at],
+      })
+
+      latest = fleet.latest_report(device) else panic("a listed device has reported")
+      emit(edit written, :reported([Report { device, model, settings: latest.settings }]), put)
+    }
+  }
+
+  written
+}
+
+// A fleet that's rebuilt from a snapshot lists the same models and devices, with the same matches.
+pub proof fn gives_same_answers(fleet: Fleet, rebuilt: Fleet, model: Text, device: Text) {
+  require is_same_fleet(fleet, rebuilt)
+  claim rebuilt.has_model(model) == fleet.has_model(model)
+  claim rebuilt.model_names() == fleet.model_names()
+  claim rebuilt.device_names(model) == fleet.device_names(model)
+  claim rebuilt.nearest(device) == fleet.nearest(device)
+  claim rebuilt.plan_for(device) == fleet.plan_for(device)
+
+  prove every name: Text { rebuilt.device_names(name) == fleet.device_names(name) } by {
+    same_members_sorted(rebuilt.device_names(name), fleet.device_names(name), (a, b) => a < b)
+  }
+
+  same_members_sorted(rebuilt.model_names(), fleet.model_names(), (a, b) => a < b)
+}
+
+// The proof only sees the events that go through here, so nothing else may call `put`.
+fn emit(edit written: Written, event: Event, put: fn(Event)) {
+  // Replaying a snapshot never refuses one of its events.
+  proved require every was: Fleet {
+    if builds(written, was) { can_follow(was, event) }
+  }
+
+  claim every now: Fleet {
+    builds(written, now)
+      == any was: Fleet { builds(old written, was) and leads_to(was, event, now) }
+  }
+
+  put(event)
+  written = proof_only(written + [event])
+}
+
+// Says whether applying these events in order to an empty fleet can give this one.
+spec fn builds(written: [Event], now: Fleet) -> Bool {
+  opaque
+  last = written.last() else return is_empty(now)
+  any was: Fleet {
+    builds(written[..written.size - 1], was) and leads_to(was, last, now)
+  }
+}
+
+spec fn is_same_fleet(fleet: Fleet, other: Fleet) -> Bool {
+  every model: Text { has_all_generations(fleet, other, model) } and every device: Text {
+    identical(other.latest_report(device), fleet.latest_report(device))
+  }
+}
+
+spec fn has_all_generations(fleet: Fleet, other: Fleet, model: Text) -> Bool {
+  has_generations(fleet, other, model, fleet.last_number(model), fleet.last_number(model))
+}
+
+// The other fleet has the model's generations up to the number `approvals`, and their retirements
+// up to the number `retirements`. Ids are left out, since it gives out its own.
+spec fn has_generations(
+  fleet: Fleet,
+  other: Fleet,
+  model: Text,
+  approvals: Int,
+  retirements: Int,
+) -> Bool {
+  other.last_number(model) == approvals and every number in 1..=approvals {
+    fleet.generation(model, number) is some(was)
+      and other.generation(model, number) is some(now)
+      and identical(now.settings, was.settings)
+      and now.is_retired == (was.is_retired and number <= retirements)
+  }
+}

@@ -1,0 +1,33 @@
+import bytes
+import matching/settings { Settings }
+import ./events { replay }
+
+type Name = a | b | c
+type Action = approve(Name, Settings) | retire(Name, u8) | report(Name, Name, Settings)
+
+test "a snapshot rebuilds every model, generation and report" (actions: List<Action>) {
+  var fleet = Fleet.new(), rebuilt = Fleet.new()
+  for action in actions {
+    match action {
+      :approve(model, settings) => _ = fleet.approve(model.name, settings)
+      :retire(model, number) => _ = fleet.retire(model.name, number % 4)
+      :report(device, model, settings) => fleet.report(device.name, model.name, settings)
+    }
+  }
+
+  _ = write(fleet, event => { expect replay(edit rebuilt, bytes.encode(event)) })
+  expect rebuilt.model_names() == fleet.model_names()
+  for each_name in Name.all {
+    name: Text = each_name.name
+    expect rebuilt.device_names(name) == fleet.device_names(name)
+    expect rebuilt.nearest(name) == fleet.nearest(name)
+    expect rebuilt.latest_report(name) == fleet.latest_report(name)
+    expect rebuilt.last_number(name) == fleet.last_number(name)
+    for number in 1..=fleet.last_number(name) {
+      expect fleet.generation(name, number) is some(was)
+        and rebuilt.generation(name, number) is some(now)
+        and now.settings == was.settings
+        and now.is_retired == was.is_retired
+    }
+  }
+}
