@@ -2,17 +2,17 @@
 import matching/fleet { Fleet, Generation, has_report }
 import matching/settings { Settings }
 import storage/events { Approval, Report, Retirement }
-import storage/store
+import storage/store { Store }
 import ./output { shown, title }
 
 pub data Refusal { message: Text }
 
-pub fn init(folder: Path) -> Text {
-  store.create(folder)
+pub fn init(db: Store) -> Text {
+  store.create(db)
   "the store is ready\n"
 }
 
-pub fn approve(folder: Path, model: Text, settings: Settings) -> Text {
+pub fn approve(db: Store, model: Text, settings: Settings) -> Text {
   // The generation that it names is active, and has the settings that were asked for.
   claim before title(_, number) {
     last store.change returned saved
@@ -25,7 +25,7 @@ pub fn approve(folder: Path, model: Text, settings: Settings) -> Text {
     fail Refusal { message: "a generation needs at least one setting" }
   }
 
-  fleet = store.change(folder, before => {
+  fleet = store.change(db, before => {
     // An approval that was cut off may have been saved, so running it again mustn't add a twin.
     last = before.last_number(model)
     if before.generation(model, last) is some(newest)
@@ -40,14 +40,14 @@ pub fn approve(folder: Path, model: Text, settings: Settings) -> Text {
   "{title(model, fleet.last_number(model))} is approved\n"
 }
 
-pub fn retire(folder: Path, model: Text, number: Int) -> Text {
+pub fn retire(db: Store, model: Text, number: Int) -> Text {
   claim if succeeds {
     last store.change returned saved
       and saved.generation(model, number) is some(retired)
       and retired.is_retired
   }
 
-  _ = store.change(folder, before => {
+  _ = store.change(db, before => {
     if find_generation(before, model, number).is_retired { return none }
     :retired(Retirement { model, number })
   })
@@ -55,14 +55,14 @@ pub fn retire(folder: Path, model: Text, number: Int) -> Text {
   "{title(model, number)} is retired\n"
 }
 
-pub fn show(folder: Path, model: Text, number: Int) -> Text {
-  fleet = store.load(folder)
+pub fn show(db: Store, model: Text, number: Int) -> Text {
+  fleet = store.load(db)
   generation = find_generation(fleet, model, number)
   output.generation_line(model, generation) + output.setting_lines(generation.settings)
 }
 
-pub fn generations(folder: Path, only_model: Text?) -> Text {
-  fleet = store.load(folder)
+pub fn generations(db: Store, only_model: Text?) -> Text {
+  fleet = store.load(db)
   var lines = ""
   for model in chosen_models(fleet, only_model) {
     for number in 1..=fleet.last_number(model) {
@@ -74,7 +74,7 @@ pub fn generations(folder: Path, only_model: Text?) -> Text {
 }
 
 // Saves all of the reports or none, and answers with each one's match.
-pub fn report(folder: Path, reports: [Report]) -> Text {
+pub fn report(db: Store, reports: [Report]) -> Text {
   claim if succeeds {
     last store.change returned saved and every device: Text {
       if reports.last_where(given => given.device == device) is some(latest) {
@@ -84,7 +84,7 @@ pub fn report(folder: Path, reports: [Report]) -> Text {
   }
 
   var lines = ""
-  fleet = store.change(folder, before => {
+  fleet = store.change(db, before => {
     for each_report in reports {
       earlier = before.latest_report(each_report.device) else continue
       if earlier.model != each_report.model {
@@ -99,8 +99,8 @@ pub fn report(folder: Path, reports: [Report]) -> Text {
   lines
 }
 
-pub fn matches(folder: Path, only_model: Text?) -> Text {
-  fleet = store.load(folder)
+pub fn matches(db: Store, only_model: Text?) -> Text {
+  fleet = store.load(db)
   var lines = ""
   for model in chosen_models(fleet, only_model) {
     for device in fleet.device_names(model) { lines.add(match_line(fleet, device)) }
@@ -109,8 +109,8 @@ pub fn matches(folder: Path, only_model: Text?) -> Text {
   lines
 }
 
-pub fn plan(folder: Path, device: Text) -> Text {
-  fleet = store.load(folder)
+pub fn plan(db: Store, device: Text) -> Text {
+  fleet = store.load(db)
   latest = fleet.latest_report(device)
     else fail Refusal { message: "{shown(device)} hasn't reported" }
   steps = fleet.plan_for(device)
@@ -118,8 +118,8 @@ pub fn plan(folder: Path, device: Text) -> Text {
   match_line(fleet, device) + output.plan_lines(steps, latest.settings)
 }
 
-pub fn compact(folder: Path) -> Text {
-  store.compact(folder)
+pub fn compact(db: Store) -> Text {
+  store.compact(db)
   "the store is compacted\n"
 }
 

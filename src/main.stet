@@ -7,7 +7,7 @@ import system
 import matching/fleet { Fleet }
 import server/wal
 import storage/events { Report }
-import storage/store
+import storage/store { Store }
 import ./commands { Refusal }
 import ./input { BadInput }
 
@@ -44,7 +44,7 @@ type Command =
 
 Options is cli.Cli { store as "STORE", command as "COMMAND" }
 
-fn run(folder: Path, command: Command) -> Text {
+fn run(db: Store, command: Command) -> Text {
   claim wal.write.calls.size <= 1
   claim if fails store.Failure.not_saved(_) { wal.write never returned _ }
   claim if command is :init | :show(_, _) | :generations(_) | :matches(_) | :plan(_) | :compact {
@@ -52,17 +52,17 @@ fn run(folder: Path, command: Command) -> Text {
   }
 
   match command {
-    :init => commands.init(folder)
-    :approve(model, settings) => commands.approve(folder, model, input.parse_settings(settings))
-    :retire(model, number) => commands.retire(folder, model, number)
-    :show(model, number) => commands.show(folder, model, number)
-    :generations(model) => commands.generations(folder, model)
+    :init => commands.init(db)
+    :approve(model, settings) => commands.approve(db, model, input.parse_settings(settings))
+    :retire(model, number) => commands.retire(db, model, number)
+    :show(model, number) => commands.show(db, model, number)
+    :generations(model) => commands.generations(db, model)
     :report(model, device, settings) =>
-      commands.report(folder, [Report { device, model, settings: input.parse_settings(settings) }])
-    :load(file) => commands.report(folder, input.read_reports(file.path()))
-    :matches(model) => commands.matches(folder, model)
-    :plan(device) => commands.plan(folder, device)
-    :compact => commands.compact(folder)
+      commands.report(db, [Report { device, model, settings: input.parse_settings(settings) }])
+    :load(file) => commands.report(db, input.read_reports(file.path()))
+    :matches(model) => commands.matches(db, model)
+    :plan(device) => commands.plan(db, device)
+    :compact => commands.compact(db)
   }
 }
 
@@ -80,9 +80,13 @@ fn report_error(exit_code: u8, message: Str) -> u8 {
   io.report(exit_code, "baselines: {system.unquoted_line(message)}")
 }
 
-fn main() -> u8 {
+fn main() -> u8 { run_command_line(compaction_bytes: 4 * 1024 * 1024) }
+
+// Tests pass a small size, so that they can afford to fail a compaction at each of its steps.
+fn run_command_line(compaction_bytes: Int) -> u8 {
   options = cli.read<Options>("baselines") catch e { return cli.report(e) }
-  answer = run(options.store.path(), options.command) catch e {
+  db = Store { folder: options.store.path(), compaction_bytes }
+  answer = run(db, options.command) catch e {
     return match e {
       Refusal(refusal) => report_error(1, refusal.message)
       BadInput(bad) => report_error(2, bad.message)

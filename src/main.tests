@@ -332,6 +332,106 @@ test "whatever fails during a compaction, nothing is lost" {
   })
 }
 
+const long_name: Text = "x".repeat(400)
+
+// The log is compacted once it has grown by this much, so a second record with the long name does
+// it.
+const small_compaction_bytes = 800
+
+// A store that any of the `growing` commands will compact.
+fn with_compaction_near(scene: fn()) {
+  scenarios.run(() => run_command_line(small_compaction_bytes), autostart: false, () => {
+    expect run_command("db init").exit_code == 0
+    _ = ask("approve px rpm=1")
+    _ = ask("approve {long_name} rpm=1")
+    _ = ask("report px well rpm=outdated")
+    _ = ask("report px well rpm=2")
+    expect saved_bytes().contains("outdated")
+    scene()
+  })
+}
+
+const growing: List<Text> = [
+  "approve px rpm=2 note={long_name}",
+  "retire {long_name} 1",
+  "report {long_name} well rpm=3",
+]
+
+test "a command that makes the log grow enough compacts it" {
+  with_compaction_near(() => {
+    _ = ask(growing[each(0..growing.size)])
+    expect not saved_bytes().contains("outdated")
+  })
+}
+
+test "whatever fails, a command that compacts the log happens whole or not at all" {
+  set_time_limit(120s)
+  with_compaction_near(() => check_all_or_nothing("db {growing[0]}", reads: views))
+}
+
+test "a command that compacts the log can run beside another" {
+  set_time_limit(120s)
+  other: Action = each(:approve, :report, :compact, :plan)
+  with_compaction_near(() => check_concurrent("db {growing[0]}", other.arguments, reads: views))
+}
+
+test "a compaction that fails doesn't fail the command, and the next one tries again" {
+  with_compaction_near(() => {
+    set_disk_fault(:error_after(6))  // That's enough syncs to save the record, but not to compact.
+    ended = run_command("db {growing[0]}")
+    expect ended.exit_code == 0 and ended.stdout == "px generation 2 is approved\n"
+    expect ended.stderr.contains("compaction failed") and saved_bytes().contains("outdated")
+
+    set_disk_fault(:ok)
+    power_loss()
+    expect run_command("db matches").stdout == "well: px generation 2, distance 1\n"
+    expect not saved_bytes().contains("outdated")
+  })
+}
+
+fn all_views() -> List<(Int, Text)> {
+  views.map(view => {
+    ended = run_command(view)
+    (ended.exit_code, ended.stdout)
+  })
+}
+
+// Runs a command that changes the store under each fault, and checks that what it says is so.
+fn check_says_what_happened(command: Str) {
+  before = all_views()
+  ended = simulate(() => run_command(command))
+  says_done = ended.exit_code == 0
+    or ended.stdout != ""
+    or (ended.exit_code == 4 and ended.stderr.contains("done, but the output was lost"))
+  if says_done { power_loss() }
+  now = all_views()
+
+  expect run_command(command).exit_code == 0
+  after = all_views()
+  expect after != before
+
+  if says_done {
+    expect now == after
+  } else if ended.stderr.contains("nothing was saved") or ended.stderr.contains("can't open") {
+    expect ended.exit_code == 3 and now == before
+  } else {
+    was_killed = ended.exit_code == 137
+    expect was_killed or (ended.exit_code == 3 and ended.stderr.contains("may or may not be kept"))
+    expect now == before or now == after
+  }
+}
+
+test "whatever fails, a command says truly whether it saved" {
+  set_time_limit(120s)
+  action: Action = each(:approve, :retire, :report)
+  with_small_fleet(() => check_says_what_happened(action.arguments))
+}
+
+test "whatever fails, a command that compacts the log says truly whether it saved" {
+  set_time_limit(120s)
+  with_compaction_near(() => check_says_what_happened("db {growing[each(0..growing.size)]}"))
+}
+
 // A slow, plain version of SPEC.md, which shares no code with the program. With so few names and
 // values, ties and repeats are common. A configuration has the settings a, b and c.
 type Value = unset | low | high

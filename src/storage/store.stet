@@ -12,6 +12,10 @@ import ./snapshot
 
 const log_name = "log"
 
+// A command compacts the log once it has grown by `compaction_bytes`, or by the size of the last
+// snapshot if that's more.
+pub data Store { folder: Path, compaction_bytes: Int }
+
 pub type Failure =
   | no_store
   | unreadable(Text)
@@ -22,25 +26,25 @@ pub type Failure =
 type Compaction = when_due | now
 
 // Makes an empty store, unless the folder has one already.
-pub fn create(folder: Path) {
-  io.make_folders(folder) catch e { fail Failure.not_saved("{e}") }
-  _ = run_locked(folder, :when_due, _ => none)
+pub fn create(db: Store) {
+  io.make_folders(db.folder) catch e { fail Failure.not_saved("{e}") }
+  _ = run_locked(db, :when_due, _ => none)
 }
 
 // Returns the fleet, once all of it is safe on disk.
-pub fn load(folder: Path) -> Fleet { change(folder, _ => none) }
+pub fn load(db: Store) -> Fleet { change(db, _ => none) }
 
 // Saves the event that `decide` returns, if any, and returns the fleet once all of it is safe on
 // disk. Other commands wait meanwhile.
-pub fn change<E>(folder: Path, decide: fn(Fleet) -> Event? fails E) -> Fleet {
-  check_exists(folder)
-  run_locked(folder, :when_due, decide)
+pub fn change<E>(db: Store, decide: fn(Fleet) -> Event? fails E) -> Fleet {
+  check_exists(db.folder)
+  run_locked(db, :when_due, decide)
 }
 
 // Rewrites the log without the reports that later ones have replaced.
-pub fn compact(folder: Path) {
-  check_exists(folder)
-  _ = run_locked(folder, :now, _ => none)
+pub fn compact(db: Store) {
+  check_exists(db.folder)
+  _ = run_locked(db, :now, _ => none)
 }
 
 // The log would start afresh in a mistyped folder, and give out generation 1 again.
@@ -55,11 +59,7 @@ fn check_exists(folder: Path) {
 // This uses a `wal.Writer`, and not the simpler `BlockingLog`, because only a Writer notes the
 // log's length when it closes. Without that, damage to the last record would pass for a torn write,
 // and a confirmed generation would vanish and have its number reused.
-fn run_locked<E>(
-  folder: Path,
-  compaction: Compaction,
-  decide: fn(Fleet) -> Event? fails E,
-) -> Fleet {
+fn run_locked<E>(db: Store, compaction: Compaction, decide: fn(Fleet) -> Event? fails E) -> Fleet {
   // It only returns once the log has confirmed its latest record, and it writes nothing after that.
   claim if succeeds { wal.wait_synced returned true and wal.write never failed }
   claim before wal.wait_synced(number) { last wal.last_seq returned latest and latest == number }
@@ -71,16 +71,20 @@ fn run_locked<E>(
   // It never says that nothing was saved once the log has taken a record.
   claim if fails Failure.not_saved(_) { wal.write never returned _ }
 
-  _lock = io.lock("{folder}/") catch e { fail Failure.unreadable("{e}") }
+  // A compaction that nobody asked for never fails a command.
+  claim if fails Failure.not_compacted { compaction == :now }
+
+  _lock = io.lock("{db.folder}/") catch e { fail Failure.unreadable("{e}") }
   var fleet = Fleet.new()
   var log = wal.open_existing(
-    folder,
+    db.folder,
     log_name,
     record => events.replay(edit fleet, record),
   ) catch e {
     fail Failure.unreadable(e.operator_message())
   }
 
+  log.set_checkpoint_size(db.compaction_bytes)
   with wal.Wal = edit log {
     if decide(fleet) is some(event) { append(edit fleet, event) }
     make_durable(fleet, compaction)
