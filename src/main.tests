@@ -3,6 +3,7 @@ import server/scenarios {
   CommandResult, check_all_or_nothing, check_concurrent, power_loss, read_file_bytes, run_command,
   set_disk_fault, write_file,
 }
+import ./plain { PlainStore }
 
 with scenarios
 
@@ -432,95 +433,46 @@ test "whatever fails, a command that compacts the log says truly whether it save
   with_compaction_near(() => check_says_what_happened("db {growing[each(0..growing.size)]}"))
 }
 
-// A slow, plain version of SPEC.md, which shares no code with the program. With so few names and
-// values, ties and repeats are common. A configuration has the settings a, b and c.
-type Value = unset | low | high
-type Config = [Value; 3]
-type Pump = px | qx
-type Site = dam | well
-type Small = Int where 1 <= it <= 4
-
-type Move =
-  | approve(Pump, Config)
-  | retire(Pump, Small)
-  | report(Pump, Site, Config)
-  | compact
-  | power_cut
-
+type Move = run(plain.Request) | power_cut
 type Moves = List<Move> where it.size <= 25
 
-data Baseline { pump: Pump, number: Int, config: Config, is_retired: Bool = false }
-
-const setting_names: List<Text> = ["a", "b", "c"]
-
-fn as_arguments(config: Config) -> Text {
-  var words = ""
-  for i, value in config {
-    if value != :unset { words.add(" {setting_names[i]}={value}") }
-  }
-
-  words
+// Leaves out the log's notes that it's being rewritten, which the plain version knows nothing of.
+fn run_quietly(arguments: Str, input: Str = "") -> CommandResult {
+  ended = run_command("db {arguments}", input: input)
+  errors = ended.stderr.lines().filter(
+    line => not line.starts_with("journal: started rewriting")
+      and not line.starts_with("journal: the log was rewritten")
+  )
+  CommandResult { ..ended, stderr: errors.map(line => "{line}\n").join("") }
 }
 
-fn expected_steps(running: Config, wanted: Config) -> List<Text> {
-  var steps = List<Text>()
-  for i, name in setting_names {
-    if running[i] == wanted[i] { continue }
-    action = if wanted[i] == :unset { "remove {name}" } else { "set {name}={wanted[i]}" }
-    now = if running[i] == :unset { "missing" } else { "now {running[i]}" }
-    steps.push("  {action} ({now})\n")
+fn check_against_plain(moves: [Move]) {
+  expect run_command("db init").exit_code == 0
+  var expected = PlainStore.new()
+  for move in moves {
+    match move {
+      :run(request) =>
+        expect run_quietly(request.arguments(), request.input()) == expected.run(request)
+      :power_cut => {
+        power_loss()
+        _ = run_command("db generations")  // The recovery may log what it did.
+      }
+    }
+
+    for question in expected.questions() {
+      expect run_quietly(question.arguments()) == expected.answer(question)
+    }
   }
-
-  steps
-}
-
-// Returns nothing if there's no generation to move to.
-fn expected_plan(baselines: [Baseline], site: Site, pump: Pump, running: Config) -> Text {
-  active = baselines.filter(baseline => baseline.pump == pump and not baseline.is_retired)
-  best = active.min_by(
-    baseline => (expected_steps(running, baseline.config).size, -baseline.number)
-  ) else return ""
-  steps = expected_steps(running, best.config)
-  "{site}: {pump} generation {best.number}, distance {steps.size}\n{steps.join("")}"
 }
 
 test "any series of commands agrees with a plain version" (moves: Moves) {
   set_time_limit(120s)
-  with_store(() => {
-    var baselines = List<Baseline>(), reports = Map<Site, (Pump, Config)>()
-    for move in moves {
-      match move {
-        :approve(pump, config) => {
-          if config.all(value => value == :unset) { continue }  // Another test has this refusal.
-          newest = baselines.last_where(baseline => baseline.pump == pump)
-          if not (newest is some(same) and same.config == config and not same.is_retired) {
-            baselines.push(Baseline { pump, number: (newest?.number else 0) + 1, config })
-          }
+  scenarios.run(main, autostart: false, () => check_against_plain(moves))
+}
 
-          number = baselines.count(baseline => baseline.pump == pump)
-          expect ask("approve {pump}{as_arguments(config)}")
-            == "{pump} generation {number} is approved\n"
-        }
-        :retire(pump, number) => {
-          found =
-            baselines.find_where(baseline => baseline.pump == pump and baseline.number == number)
-          if found is some(at) { baselines[at].is_retired = true }
-          expect run_command("db retire {pump} {number}").exit_code == Int(found is none)
-        }
-        :report(pump, site, config) => {
-          reports[site] = (pump, config)
-          _ = ask("report {pump} {site}{as_arguments(config)}")
-        }
-        :compact => _ = ask("compact")
-        :power_cut => {
-          power_loss()
-          _ = run_command("db generations")  // The recovery may log what it did.
-        }
-      }
-
-      for site, (pump, running) in reports {
-        expect run_command("db plan {site}").stdout == expected_plan(baselines, site, pump, running)
-      }
-    }
-  })
+test "any series of commands agrees with a plain version, though the log keeps being compacted" (
+  moves: Moves,
+) {
+  set_time_limit(120s)
+  scenarios.run(() => run_command_line(1), autostart: false, () => check_against_plain(moves))
 }

@@ -1,0 +1,221 @@
+// A slow, plain version of SPEC.md and NOTES.md, which shares no code with the program. With so few
+// names and values, ties, repeats and moves between models are common.
+import server/scenarios { CommandResult }
+
+// Names are declared in byte order, which isn't the order of the alphabet.
+pub table Pump | text: Str {
+  qx           | "QX"
+  px           | "px"
+}
+
+pub table Site | text: Str   | shown: Str {
+  weir         | "Weir"      | "Weir"
+  dam          | "north dam" | `"north dam"`
+  well         | "well"      | "well"
+}
+
+const setting_names: List<Text> = ["Z", "a", "b"]
+
+pub type Value = unset | low | high
+pub type Config = [Value; 3]
+pub type Small = Int where 0 <= it <= 4
+pub data Reading { site: Site, pump: Pump, config: Config }
+pub type Readings = List<Reading> where it.size <= 3
+
+pub type Request =
+  | init
+  | approve(Pump, Config)
+  | retire(Pump, Small)
+  | report(Reading)
+  | load(Readings)
+  | compact
+
+pub type Question = generations(Pump?) | show(Pump, Int) | matches(Pump?) | plan(Site)
+
+// Settings are given backwards, so that the program has to sort them.
+fn given_settings(config: Config) -> List<(Text, Value)> {
+  var given = List<(Text, Value)>()
+  for i, value in reverse config {
+    if value != :unset { given.push((setting_names[i], value)) }
+  }
+
+  given
+}
+
+fn as_arguments(config: Config) -> Text {
+  given_settings(config).map(((name, value)) => " {name}={value}").join("")
+}
+
+fn as_json(reading: Reading) -> Text {
+  settings =
+    given_settings(reading.config).map(((name, value)) => "\"{name}\":\"{value}\"").join(",")
+  "\{\"device\":\"{reading.site.text}\",\"model\":\"{reading.pump.text}\",\"settings\":\{{settings}}}\n"
+}
+
+pub fn Request.arguments(self) -> Text {
+  match self {
+    :init => "init"
+    :approve(pump, config) => "approve {pump.text}{as_arguments(config)}"
+    :retire(pump, number) => "retire {pump.text} {number}"
+    :report(Reading { site, pump, config }) =>
+      "report {pump.text} '{site.text}'{as_arguments(config)}"
+    :load(_) => "load -"
+    :compact => "compact"
+  }
+}
+
+pub fn Request.input(self) -> Text {
+  :load(readings) = self else return ""
+  readings.map(as_json).join("")
+}
+
+pub fn Question.arguments(self) -> Text {
+  match self {
+    :generations(pump) => "generations {pump?.text else ""}"
+    :show(pump, number) => "show {pump.text} {number}"
+    :matches(pump) => "matches {pump?.text else ""}"
+    :plan(site) => "plan '{site.text}'"
+  }
+}
+
+data Baseline { pump: Pump, number: Int, config: Config, is_retired: Bool = false }
+
+pub type PlainStore { baselines: List<Baseline> = [], readings: Map<Site, Reading> = Map() }
+
+pub fn PlainStore.new() -> PlainStore { PlainStore {} }
+
+fn printed(stdout: Text) -> CommandResult { CommandResult { stdout } }
+
+fn refused(message: Str, exit_code: Int = 1) -> CommandResult {
+  CommandResult { exit_code, stderr: "baselines: {message}\n" }
+}
+
+pub fn PlainStore.run(edit self, request: Request) -> CommandResult {
+  match request {
+    :init => printed("the store is ready\n")
+    :approve(pump, config) => @approve(pump, config)
+    :retire(pump, number) => {
+      at = @find(pump, number) else return refused("there's no {pump.text} generation {number}")
+      @baselines[at].is_retired = true
+      printed("{pump.text} generation {number} is retired\n")
+    }
+    :report(reading) => @load([reading])
+    :load(readings) => @load(readings)
+    :compact => printed("the store is compacted\n")
+  }
+}
+
+fn PlainStore.approve(edit self, pump: Pump, config: Config) -> CommandResult {
+  if config.all(value => value == :unset) {
+    return refused("a generation needs at least one setting")
+  }
+
+  newest = @baselines.last_where(baseline => baseline.pump == pump)
+  if not (newest is some(same) and same.config == config and not same.is_retired) {
+    @baselines.push(Baseline { pump, number: @count(pump) + 1, config })
+  }
+
+  printed("{pump.text} generation {@count(pump)} is approved\n")
+}
+
+fn PlainStore.load(edit self, readings: [Reading]) -> CommandResult {
+  for i, reading in readings {
+    if readings[..i].any(earlier => earlier.site == reading.site) {
+      return refused("line {i + 1}: {reading.site.shown} is given twice", exit_code: 2)
+    }
+  }
+
+  var moves = ""
+  for reading in readings {
+    if @readings.get(reading.site) is some(earlier) and earlier.pump != reading.pump {
+      moves.add(
+        "{reading.site.shown}: model changed from {earlier.pump.text} to {reading.pump.text}\n"
+      )
+    }
+
+    @readings[reading.site] = reading
+  }
+
+  printed(moves + readings.map(reading => @match_line(reading)).join(""))
+}
+
+// Every way of looking at the store, including at the first generation that a model doesn't have.
+pub fn PlainStore.questions(self) -> List<Question> {
+  var questions: List<Question> = [:generations(none), :matches(none)]
+  for pump in Pump.all {
+    questions.append([:generations(pump), :matches(pump)])
+    for number in 1..=@count(pump) + 1 { questions.push(:show(pump, number)) }
+  }
+
+  for site in Site.all { questions.push(:plan(site)) }
+  questions
+}
+
+pub fn PlainStore.answer(self, question: Question) -> CommandResult {
+  match question {
+    :generations(only) =>
+      @list(only, pump => @baselines.filter(baseline => baseline.pump == pump).map(heading))
+    :show(pump, number) => {
+      at = @find(pump, number) else return refused("there's no {pump.text} generation {number}")
+      settings = given_settings(@baselines[at].config).reversed()
+      printed(
+        heading(@baselines[at]) + settings.map(((name, value)) => "  {name}={value}\n").join("")
+      )
+    }
+    :matches(only) => @list(only, pump => @readings_of(pump).map(reading => @match_line(reading)))
+    :plan(site) => {
+      reading = @readings.get(site) else return refused("{site.shown} hasn't reported")
+      best = @nearest(reading) else return refused("{reading.pump.text} has no active generation")
+      printed(@match_line(reading) + steps(reading.config, best.config).join(""))
+    }
+  }
+}
+
+fn PlainStore.list(self, only: Pump?, lines: fn(Pump) -> List<Text>) -> CommandResult {
+  pump = only else return printed(Pump.all.flat_map(lines).join(""))
+  if @count(pump) == 0 and @readings_of(pump).is_empty() {
+    return refused("there's no model {pump.text}")
+  }
+
+  printed(lines(pump).join(""))
+}
+
+fn PlainStore.count(self, pump: Pump) -> Int { @baselines.count(baseline => baseline.pump == pump) }
+
+fn PlainStore.find(self, pump: Pump, number: Int) -> Int? {
+  @baselines.find_where(baseline => baseline.pump == pump and baseline.number == number)
+}
+
+fn PlainStore.readings_of(self, pump: Pump) -> List<Reading> {
+  @readings.values().filter(reading => reading.pump == pump).sorted_by(reading => Int(reading.site))
+}
+
+fn PlainStore.nearest(self, reading: Reading) -> Baseline? {
+  active = @baselines.filter(baseline => baseline.pump == reading.pump and not baseline.is_retired)
+  active.min_by(baseline => (steps(reading.config, baseline.config).size, -baseline.number))
+}
+
+fn PlainStore.match_line(self, reading: Reading) -> Text {
+  start = "{reading.site.shown}: {reading.pump.text}"
+  best = @nearest(reading) else return "{start} has no active generation\n"
+  "{start} generation {best.number}, distance {steps(reading.config, best.config).size}\n"
+}
+
+fn heading(baseline: Baseline) -> Text {
+  status = if baseline.is_retired { "retired" } else { "active" }
+  size = baseline.config.count(value => value != :unset)
+  noun = if size == 1 { "setting" } else { "settings" }
+  "{baseline.pump.text} generation {baseline.number}: {status}, {size} {noun}\n"
+}
+
+fn steps(running: Config, wanted: Config) -> List<Text> {
+  var lines = List<Text>()
+  for i, name in setting_names {
+    if running[i] == wanted[i] { continue }
+    action = if wanted[i] == :unset { "remove {name}" } else { "set {name}={wanted[i]}" }
+    now = if running[i] == :unset { "missing" } else { "now {running[i]}" }
+    lines.push("  {action} ({now})\n")
+  }
+
+  lines
+}
