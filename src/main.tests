@@ -1,7 +1,9 @@
 // These tests run the real main on a simulated machine.
+import bytes
+import storage/events { Approval, Event, Retirement }
 import server/scenarios {
-  CommandResult, check_all_or_nothing, check_concurrent, power_loss, read_file_bytes, run_command,
-  set_disk_fault, write_file,
+  CommandResult, check_all_or_nothing, check_concurrent, main_host, power_loss, read_file_bytes,
+  run_command, set_disk_fault, write_file,
 }
 import ./plain { PlainStore }
 
@@ -237,6 +239,48 @@ test "damage to the newest approval stops the store, so that its number isn't re
   })
 }
 
+const damaged_bytes = 400  // The rest of so small a log is padding.
+
+test "damage to any byte of the log stops the store, or changes no answer" {
+  set_time_limit(120s)
+  is_compacted = each(false, true)
+  with_small_fleet(() => {
+    if is_compacted { _ = ask("compact") }
+    _ = ask("retire px 1")
+    before = all_views()
+    path = if is_compacted { "db/log.1" } else { "db/log.0" }
+    var log = read_file_bytes(path) else panic("a log has two files")
+    expect log[damaged_bytes..].all(byte => byte == 0)
+    log[each(0..damaged_bytes)] ^= 1
+    write_file(path, log)
+
+    now = all_views()
+    expect now == before or now.all(view => view == (3, ""))
+  })
+}
+
+test "a log with good checksums stops the store if its events don't fit together" {
+  event: Event = each(
+    :approved(Approval { model: "px", number: 2, settings: Map() }),
+    :approved(Approval { model: "px", number: 4, settings: Map() }),
+    :retired(Retirement { model: "px", number: 3 }),
+  )
+  with_small_fleet(() => {
+    main_host().run_function(() => {
+      var log = wal.open_blocking("db", "log", _ => true) catch e { panic("{e}") }
+      log.append(bytes.encode(event)) catch e { panic("{e}") }
+      wal.ended(log)
+    })
+
+    for command in ["approve px rpm=9", "matches", "compact", "init"] {
+      refused = run_command("db {command}")
+      expect refused.exit_code == 3
+        and refused.stdout == ""
+        and refused.stderr.contains("can't open the store")
+    }
+  })
+}
+
 const two_reports = """
   \{"device": "well", "model": "px", "settings": \{"rpm": "2", "mode": "off"}}
 
@@ -264,14 +308,16 @@ test "a load with no reports changes nothing" {
   })
 }
 
-table BadLine | text: Str                                      | message: Str {
-  not_json    | `rpm=1`                                        | `must be JSON, but has a syntax error at byte 0`
-  number      | `{"device":"a","model":"px","settings":{"rpm":1}}` | `"settings.*": must be a string`
-  no_settings | `{"device":"a","model":"px"}`                  | `"settings": is needed`
-  no_name     | `{"device":"a","model":"px","settings":{"":"1"}}` | `a setting's name can't be empty`
-  no_device   | `{"device":"","model":"px","settings":{}}`     | `"device": can't be empty`
-  two_values  | `{"device":"a","model":"px","settings":{"b":"1","b":"2"}}` | `"settings.*": appears twice`
-  two_reports | `{"device":"well","model":"px","settings":{}}` | `well is given twice`
+table BadLine   | text: Str                                      | message: Str {
+  not_json      | `rpm=1`                                        | `must be JSON, but has a syntax error at byte 0`
+  number        | `{"device":"a","model":"px","settings":{"rpm":1}}` | `"settings.*": must be a string`
+  no_settings   | `{"device":"a","model":"px"}`                  | `"settings": is needed`
+  no_name       | `{"device":"a","model":"px","settings":{"":"1"}}` | `a setting's name can't be empty`
+  no_device     | `{"device":"","model":"px","settings":{}}`     | `"device": can't be empty`
+  no_model      | `{"device":"a","model":"","settings":{}}`      | `"model": can't be empty`
+  unknown_field | `{"device":"a","model":"px","settings":{},"x":1}` | `line 1: the name at column 42 isn't allowed here`
+  two_values    | `{"device":"a","model":"px","settings":{"b":"1","b":"2"}}` | `"settings.*": appears twice`
+  two_reports   | `{"device":"well","model":"px","settings":{}}` | `well is given twice`
 }
 
 test "one bad line refuses the whole file" {

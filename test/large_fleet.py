@@ -63,4 +63,9 @@ for report in reports[::7]:
     best, newest = min((distance(report["settings"], wanted), -number) for number, wanted in active)
     assert matches[report["device"]] == f"{report['model']} generation {-newest}, distance {best}"
 
+views = [["generations"], ["matches"], ["show", "model1", "5"], ["plan", "pump7"]]
+before = [ask(*view) for view in views]
+ask("compact")
+assert [ask(*view) for view in views] == before, "a compaction changed an answer"
+
 assert ask("approve", "model0", "rpm=1") == f"model0 generation {GENERATIONS + 1} is approved\n"
