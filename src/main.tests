@@ -5,7 +5,7 @@ import server/scenarios {
   CommandResult, check_all_or_nothing, check_concurrent, main_host, power_loss, read_file_bytes,
   run_command, set_disk_fault, write_file,
 }
-import ./plain { PlainStore }
+import ./plain { PlainStore, Reading }
 
 with scenarios
 
@@ -521,4 +521,28 @@ test "any series of commands agrees with a plain version, though the log keeps b
 ) {
   set_time_limit(120s)
   scenarios.run(() => run_command_line(1), autostart: false, () => check_against_plain(moves))
+}
+
+// Random series seldom have many generations, or a load that mixes new, moved and settled devices.
+test "a long series with a mixed load agrees with a plain version" {
+  var moves = List<Move>()
+  for a in [plain.Value.low, :high] {
+    for b in plain.Value.all { moves.push(:run(:approve(:px, [a, b, :low]))) }
+  }
+
+  moves.append([
+    :run(:report(Reading { site: :well, pump: :qx, config: [:low, :low, :low] })),
+    :run(:report(Reading { site: :weir, pump: :px, config: [:unset, :unset, :unset] })),
+    :run(:retire(:px, 2)),
+    :run(:load([
+      Reading { site: :dam, pump: :px, config: [:high, :high, :high] },
+      Reading { site: :weir, pump: :px, config: [:high, :unset, :low] },
+      Reading { site: :well, pump: :px, config: [:low, :low, :low] },
+    ])),
+    :run(:load([])),
+    :run(:compact),
+    :power_cut,
+    :run(:approve(:px, [:low, :low, :low])),
+  ])
+  scenarios.run(main, autostart: false, () => check_against_plain(moves))
 }
