@@ -80,12 +80,7 @@ pub fn apply(edit fleet: Fleet, take event: Event) -> Bool {
 fn record_reports(edit fleet: Fleet, take reports: List<Report>) {
   claim records_reports(old fleet, reports, fleet) and has_same_generations(old fleet, fleet)
 
-  for done, report in take reports {
-    invariant records_reports(old fleet, (old reports)[..done], fleet)
-    invariant has_same_generations(old fleet, fleet)
-
-    fleet.report(report.device, report.model, report.settings)
-  }
+  for report in take reports { fleet.report(report.device, report.model, report.settings) }
 }
 
 // Returns false if the record isn't an event, or can't be applied.
