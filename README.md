@@ -55,19 +55,33 @@ active generations for each model, `plan` takes under a second, `matches` 2 seco
   go to the newer one, and a device has a match whenever its model has such a generation.
 - A plan has a step for each setting that differs and for no other, and following it gives exactly
   the matched generation's settings. The match's distance is the number of those steps.
-- In memory, an approval takes the model's next number, and no later approval, retirement or report
-  removes that generation, changes its settings or brings it out of retirement. Replaying a saved
-  approval gives it the same number and settings, or is refused.
-- No answer is printed until the log has confirmed that all of its records are on disk. That relies
-  on the log library's own proofs, and on a disk that keeps what it syncs.
+- The fleet's lists of models and devices are complete and in order, with nothing twice.
+- An event does just what it says, whether a command makes it or the log replays it. An approval
+  takes the model's next number, a retirement marks one generation, and a report replaces one
+  device's. None of them removes a generation, changes its settings or brings it out of retirement.
+  An event is refused only if its number doesn't fit, and then changes nothing.
+- When `approve`, `retire`, `report` or `load` succeeds, the fleet that it answers from has what was
+  asked for. A command writes at most one record to the log, which is the event that it applied, and
+  the other commands add none.
+- The events that a compaction lists are all accepted by an empty fleet, and give it the same
+  models, generations, devices, matches and plans.
+- Nothing but help is printed on standard output until the log has confirmed that all of its records
+  are on disk. That relies on the log library's own proofs, and on a disk that keeps what it syncs.
+- A command never fails with "nothing was saved" once the log has taken its record, and only
+  `compact` fails with "the log couldn't be rewritten".
 
 ## What's only tested
-- That the whole store comes back after a crash or a compaction, so that numbers aren't reused and
-  settings don't change across one, and that a command happens whole or not at all. The tests
-  simulate kills, power cuts, failing disks and simultaneous commands, and damage the log. A script
-  also kills the real program.
-- Reading the input, choosing the event to save, listing the devices and wording the answers. Random
-  series of commands are compared with a plain version of the spec, and so is a large fleet.
+- That the log hands back every record after a crash, and that a compaction's events are written and
+  take the old log's place. So it's only tested that numbers aren't reused and settings don't change
+  across either, and that a command happens whole or not at all. The tests simulate kills, power
+  cuts, failing disks and simultaneous commands, both in `compact` and in the compaction that happens
+  as the log grows, whose size they lower. They check that a command's exit code and message say
+  truly whether it saved, and damage each byte of a small log. A script also kills the real program.
+- Reading the input, turning the fleet into lines, the wording of answers and errors, and that a
+  repeated approval adds nothing. Random series of all the commands that write are compared with a
+  plain version of the spec: each one's whole answer, and after each, all that `generations`, `show`,
+  `matches` and `plan` print. Malformed input has examples of its own, and quoting has random text.
+  A script checks a large fleet's matches, and that a compaction leaves them as they were.
 
 Each time the store is opened, the log's checksums and the order of its generation numbers are
 checked. If either is wrong, the command stops. The exception is a bad last record right after a
@@ -75,5 +89,6 @@ crash, which is taken for an unfinished write and dropped.
 
 ## Layout
 - src/matching has the fleet and the rules, and can do no I/O.
-- src/storage has the log's events, and the store that saves and replays them.
-- The files directly in src are the command.
+- src/storage has the log's events, the snapshot that a compaction writes, and the store that saves
+  and replays them.
+- The files directly in src are the command. src/plain.tests is the plain version of the spec.
