@@ -462,7 +462,7 @@ fn check_says_what_happened(command: Str) {
   } else if ended.stderr.contains("nothing was saved") or ended.stderr.contains("can't open") {
     expect ended.exit_code == 3 and now == before
   } else {
-    was_killed = ended.exit_code == 137
+    was_killed = ended.exit_code is 137 | 143  // These are SIGKILL and SIGTERM.
     expect was_killed or (ended.exit_code == 3 and ended.stderr.contains("may or may not be kept"))
     expect now == before or now == after
   }
