@@ -239,6 +239,28 @@ test "damage to the newest approval stops the store, so that its number isn't re
   })
 }
 
+// Approves generation 3, runs `meanwhile`, cuts the power, and then damages that approval's record.
+fn check_damage_after_power_cut(meanwhile: fn()) {
+  with_small_fleet(() => {
+    expect ask("approve px rpm=newest") == "px generation 3 is approved\n"
+    meanwhile()
+    power_loss()
+    for path in ["db/log.0", "db/log.1"] {
+      var log = read_file_bytes(path) else panic("a log has two files")
+      at = log.find_bytes("newest") else continue
+      log[at] = 'N'
+      write_file(path, log)
+    }
+
+    refused = run_command("db approve px rpm=9")
+    expect refused.stdout == "" and refused.exit_code == 3 and refused.stderr.contains("damaged")
+  })
+}
+
+test "a damaged approval isn't taken for an unfinished write after a refusal and a power cut" {
+  check_damage_after_power_cut(() => expect_error("retire px 9", 1, "there's no px generation 9"))
+}
+
 const damaged_bytes = 400  // The rest of so small a log is padding.
 
 test "damage to any byte of the log stops the store, or changes no answer" {
