@@ -261,6 +261,12 @@ test "a damaged approval isn't taken for an unfinished write after a refusal and
   check_damage_after_power_cut(() => expect_error("retire px 9", 1, "there's no px generation 9"))
 }
 
+test "however the next command ends, a confirmed approval never passes for an unfinished write" {
+  set_time_limit(120s)
+  command = each("init", "matches", "retire px 9", "retire px 1", "report px well", "compact")
+  check_damage_after_power_cut(() => simulate(() => { _ = run_command("db {command}") }))
+}
+
 const damaged_bytes = 400  // The rest of so small a log is padding.
 
 test "damage to any byte of the log stops the store, or changes no answer" {
