@@ -84,8 +84,9 @@ active generations for each model, `plan` takes under a second, `matches` 2 seco
   A script checks a large fleet's matches, and that a compaction leaves them as they were.
 
 Each time the store is opened, the log's checksums and the order of its generation numbers are
-checked. If either is wrong, the command stops. The exception is a bad last record right after a
-crash, which is taken for an unfinished write and dropped.
+checked. If either is wrong, the command stops. The exception is a bad last record whose command
+never finished, which is taken for an unfinished write and dropped. A confirmed record can only pass
+for one if the disk also failed to keep log.end, which notes the log's length.
 
 ## Layout
 - src/matching has the fleet and the rules, and can do no I/O.

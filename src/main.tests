@@ -253,7 +253,8 @@ fn check_damage_after_power_cut(meanwhile: fn()) {
     }
 
     refused = run_command("db approve px rpm=9")
-    expect refused.stdout == "" and refused.exit_code == 3 and refused.stderr.contains("damaged")
+    expect refused.stdout == "" and refused.exit_code == 3
+    expect refused.stderr.contains("is damaged") or refused.stderr.contains("is cut short")
   })
 }
 

@@ -90,6 +90,7 @@ fn run_locked<E>(db: Store, compaction: Compaction, decide: fn(Fleet) -> Event? 
     make_durable(fleet, compaction)
   }
 
+  sync_length_note(db.folder)
   fleet
 }
 
@@ -127,4 +128,13 @@ fn make_durable(fleet: Fleet, compaction: Compaction) {
       record => bytes.try_decode<Event>(record) is not none,
     ),
   )
+}
+
+// The log doesn't sync the note of its length. But the next command takes the end mark off the log
+// as it opens it, so if the power then fails, only the note says that the last record was finished.
+// The records are safe without it, so a failure here doesn't fail the command.
+fn sync_length_note(folder: Path) {
+  io.sync_all(["{folder}/{log_name}.end", folder]) catch e {
+    Log.line("baselines: the note of the log's length wasn't synced: {e}")
+  }
 }
