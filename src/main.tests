@@ -223,6 +223,15 @@ test "a full disk refuses an approval, and uses up no number" {
   })
 }
 
+test "a refused command leaves nothing to repair after a power cut" {
+  with_small_fleet(() => {
+    expect_error("retire px 9", 1, "there's no px generation 9")
+    power_loss()
+    main_host().edit_disk(disk => { disk.free_bytes = 0 })  // A repair needs room for a copy.
+    expect ask("matches") == "well: px generation 1, distance 1\n"
+  })
+}
+
 test "damage to the newest approval stops the store, so that its number isn't reused" {
   with_small_fleet(() => {
     _ = ask("approve px rpm=newest")
