@@ -47,6 +47,12 @@ Options is cli.Cli { store as "STORE", command as "COMMAND" }
 fn run(db: Store, command: Command) -> Text {
   claim wal.write.calls.size <= 1
   claim if fails store.Failure.not_saved(_) { wal.write never returned _ }
+
+  // A refusal is an answer too, so once the log is open, it waits until the log is safe on disk.
+  claim if fails Refusal(_) {
+    wal.open_existing never called or wal.wait_synced returned true
+  }
+
   claim if command is :init | :show(_, _) | :generations(_) | :matches(_) | :plan(_) | :compact {
     wal.write never called
   }
