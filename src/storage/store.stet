@@ -86,11 +86,15 @@ fn run_locked<E>(db: Store, compaction: Compaction, decide: fn(Fleet) -> Event? 
 
   log.set_checkpoint_size(db.compaction_bytes)
   with wal.Wal = edit log {
-    if decide(fleet) is some(event) { append(edit fleet, event) }
-    make_durable(fleet, compaction)
+    decision = decide(fleet) catch refusal {
+      make_durable(db, fleet, compaction)
+      fail refusal
+    }
+
+    if decision is some(event) { append(edit fleet, event) }
+    make_durable(db, fleet, compaction)
   }
 
-  sync_length_note(db.folder)
   fleet
 }
 
@@ -108,9 +112,10 @@ fn append(edit fleet: Fleet, take event: Event) {
   _ = wal.write(record) catch e { fail Failure.not_saved("{e}") }
 }
 
-// Syncs the log and closes it. A command that only reads needs this too: it may have replayed a
-// record from one that was killed before its sync, and a power cut could still take that away.
-fn make_durable(fleet: Fleet, compaction: Compaction) {
+// Syncs the log and closes it. A command that only reads or refuses needs this too: it may have
+// replayed a record from one that was killed before its sync, and a power cut could still take that
+// away.
+fn make_durable(db: Store, fleet: Fleet, compaction: Compaction) {
   tasks.cancel_when(
     () => {
       if not wal.wait_synced(wal.last_seq()) { fail Failure.unconfirmed }
@@ -128,6 +133,8 @@ fn make_durable(fleet: Fleet, compaction: Compaction) {
       record => bytes.try_decode<Event>(record) is not none,
     ),
   )
+
+  sync_length_note(db.folder)
 }
 
 // The log doesn't sync the note of its length. But the next command takes the end mark off the log
