@@ -232,6 +232,15 @@ test "a refused command leaves nothing to repair after a power cut" {
   })
 }
 
+test "a command that finds no room leaves nothing to repair after a power cut" {
+  with_small_fleet(() => {
+    main_host().edit_disk(disk => { disk.free_bytes = 0 })
+    expect_error("approve px note={"x".repeat(9000)}", 3, "nothing was saved: the disk is full")
+    power_loss()
+    expect ask("matches") == "well: px generation 1, distance 1\n"
+  })
+}
+
 test "damage to the newest approval stops the store, so that its number isn't reused" {
   with_small_fleet(() => {
     _ = ask("approve px rpm=newest")
