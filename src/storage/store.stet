@@ -65,6 +65,9 @@ fn run_locked<E>(db: Store, compaction: Compaction, decide: fn(Fleet) -> Event? 
   claim before wal.wait_synced(number) { last wal.last_seq returned latest and latest == number }
   claim before wal.write(_) { wal.last_seq never called }
 
+  // However it ends, it doesn't leave the log as a crash would, since repairing that needs room.
+  claim after wal.open_existing returned _ { wal.run_writer called }
+
   // It writes at most one record, so a crash can't keep half of a command.
   claim wal.write.calls.size <= 1
 
