@@ -20,7 +20,7 @@ pub Event is Bytes { is_saved = true }
 claim every event: Event { bytes.try_decode<Event>(bytes.encode(event)) == event }
 
 // An approval has to take its model's next number, and a retirement has to name a generation.
-pub spec fn can_follow(fleet: Fleet, event: Event) -> Bool {
+pub fn can_follow(fleet: Fleet, event: Event) -> Bool {
   match event {
     :approved(approval) => approval.number == fleet.last_number(approval.model) + 1
     :retired(retirement) => fleet.generation(retirement.model, retirement.number) is not none

@@ -94,7 +94,13 @@ fn run_locked<E>(db: Store, compaction: Compaction, decide: fn(Fleet) -> Event? 
       fail refusal
     }
 
-    if decision is some(event) { append(edit fleet, event) }
+    if decision is some(event) {
+      append(edit fleet, event) catch failure {
+        make_durable(db, fleet, compaction) catch _ {}  // Nothing was saved, however this ends.
+        fail failure
+      }
+    }
+
     make_durable(db, fleet, compaction)
   }
 
@@ -110,9 +116,12 @@ fn append(edit fleet: Fleet, take event: Event) {
 
   claim keeps_history(old fleet, fleet)
 
-  record = bytes.encode(event)
-  if not events.apply(edit fleet, event) { panic("a command only decides on an event that fits") }
-  _ = wal.write(record) catch e { fail Failure.not_saved("{e}") }
+  // A compaction may follow, and would save an event that the log had refused.
+  claim if fails { identical(fleet, old fleet) }
+
+  if not events.can_follow(fleet, event) { panic("a command only decides on an event that fits") }
+  _ = wal.write(bytes.encode(event)) catch e { fail Failure.not_saved("{e}") }
+  _ = events.apply(edit fleet, event)
 }
 
 // Syncs the log and closes it. A command that only reads or refuses needs this too: it may have
