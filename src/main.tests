@@ -2,8 +2,8 @@
 import bytes
 import storage/events { Approval, Event, Retirement }
 import server/scenarios {
-  CommandResult, check_all_or_nothing, check_concurrent, main_host, power_loss, read_file_bytes,
-  run_command, set_disk_fault, write_file,
+  CommandResult, check_all_or_nothing, check_concurrent, count_writes_containing, main_host,
+  power_loss, read_file_bytes, run_command, set_disk_fault, write_file,
 }
 import ./plain { PlainStore, Reading }
 
@@ -455,6 +455,15 @@ test "a command that makes the log grow enough compacts it" {
   with_compaction_near(() => {
     _ = ask(growing[each(0..growing.size)])
     expect not saved_bytes().contains("outdated")
+  })
+}
+
+test "a compaction that comes due writes the fleet once" {
+  with_compaction_near(() => {
+    _ = ask("approve qx rpm=counted")
+    expect count_writes_containing("counted") == 1
+    _ = ask(growing[each(0..growing.size)])
+    expect count_writes_containing("counted") == 2
   })
 }
 
