@@ -133,8 +133,9 @@ fn make_durable(db: Store, fleet: Fleet, compaction: Compaction) {
       if not wal.wait_synced(wal.last_seq()) { fail Failure.unconfirmed }
       match compaction {
         :now => if not wal.checkpoint_now() { fail Failure.not_compacted }
-        // If this fails, the old log stays in use, and the next command tries again.
-        :when_due => if wal.is_checkpoint_due() { _ = wal.checkpoint_now() }
+        // The writer starts this one by itself. If it fails, it stops being due, the old log stays
+        // in use, and the next command tries again.
+        :when_due => while wal.is_checkpoint_due() and tasks.sleep(1ms) is :woke {}
       }
     },
     () => wal.run_writer(
