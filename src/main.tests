@@ -66,6 +66,14 @@ test "malformed settings are refused" {
   })
 }
 
+test "a value in Latin-1 is refused, and isn't approved as some other text" {
+  with_store(() => {
+    degrees = system.decode_file_name([0xb0, 'C'])
+    expect_error("approve px 'unit={degrees}'", 2, "SETTINGS: must be UTF-8 (see --help)")
+    expect ask("generations") == ""
+  })
+}
+
 test "only init makes a store" {
   scenarios.run(main, autostart: false, files: [("full/notes", "")], () => {
     expect run_command("{each("missing", "full")} approve px rpm=1") == CommandResult {
