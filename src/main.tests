@@ -5,6 +5,7 @@ import server/scenarios {
   CommandResult, check_all_or_nothing, check_concurrent, count_writes_containing, main_host,
   power_loss, read_file_bytes, run_command, set_disk_fault, write_file,
 }
+import ./output
 import ./plain { PlainStore, Reading }
 
 with scenarios
@@ -71,6 +72,33 @@ test "a value in Latin-1 is refused, and isn't approved as some other text" {
     degrees = system.decode_file_name([0xb0, 'C'])
     expect_error("approve px 'unit={degrees}'", 2, "SETTINGS: must be UTF-8 (see --help)")
     expect ask("generations") == ""
+  })
+}
+
+type HighByte = u8 where it >= 0x80
+type Fragment = List<HighByte> where it.size <= 4
+
+test "each word that a command saves is kept as it was typed, or refused" (fragment: Fragment) {
+  typed = concat(["x", fragment.map(byte => u8(byte)), "é"])
+  word = system.decode_file_name(typed)
+  (command, view) = each(
+    ("approve '{word}' a=1", "generations"),
+    ("approve px '{word}=1'", "show px 1"),
+    ("approve px 'a={word}'", "show px 1"),
+    ("report '{word}' well", "matches"),
+    ("report px '{word}'", "matches"),
+    ("report px well '{word}=1'", "plan well"),
+    ("report px well 'a={word}'", "plan well"),
+  )
+  with_store(() => {
+    if command.starts_with("report") { _ = ask("approve px b=1") }
+    before = run_command("db {view}")
+    ended = run_command("db {command}")
+    if typed.utf8() == word {
+      expect ended.exit_code == 0 and ask(view).contains(output.shown(word))
+    } else {
+      expect ended.exit_code == 2 and run_command("db {view}") == before
+    }
   })
 }
 
