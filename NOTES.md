@@ -36,6 +36,7 @@ SPEC.md leaves these open. Each is followed by what the program does today.
   model, and the answer says so.
 - A name can't be empty, though a value can. A setting that's given twice is refused, and so is a
   device that's in one `load` file twice.
+- Names and values have to be UTF-8 to be saved.
 - In a `load` file, values are JSON strings, unknown fields are refused and blank lines are skipped.
 - Models, devices and settings are listed in byte order, and `load` answers in the file's order.
 - A name or value that's empty, or has a space, `"`, `\`, `=` or a control character, is printed in

@@ -1,11 +1,18 @@
 // Reads what the engineer gives the command.
 import io
 import json { Json }
+import system
 import matching/settings { Settings }
 import storage/events { Report }
 import ./output { shown }
 
 pub type Name = Text where not it.is_empty(), "can't be empty"
+
+// An argument that will be saved. One that isn't UTF-8 arrives with stand-ins for its bad bytes,
+// which no device would ever report.
+pub type Utf8 = Text where system.raw_name_bytes(it) == it.bytes, "must be UTF-8"
+pub type Utf8Name = Utf8 where not it.is_empty(), "can't be empty"
+
 pub data BadInput { message: Text }
 
 // Reads arguments such as `rpm=1500`. The name ends at the first equals sign.
