@@ -163,6 +163,14 @@ test "a device's match and plan follow approvals, retirements and its own report
   })
 }
 
+test "a plan shows a difference that's only an invisible character" {
+  with_store(() => {
+    _ = ask("approve px 'mode=auto\u{200b}'")
+    _ = ask("report px well mode=auto")
+    expect ask("plan well").ends_with("  set mode=\"auto\\u\{200b}\" (now auto)\n")
+  })
+}
+
 test "a report with another model moves the device, and says so" {
   with_store(() => {
     _ = ask("approve px rpm=1")
