@@ -1,3 +1,5 @@
+import unicode
+
 expect shown("PX-200/é") == "PX-200/é"
 expect shown("") == `""`
 expect shown("north well") == `"north well"`
@@ -37,4 +39,17 @@ test "no name or value can be misread, or forge a line" (name: Text, value: Text
   expect line.chars.all(c => not c.is_unsafe_to_print() and c != '\n' and c != '\r')
   expect read_word(line) == (name, "={shown(value)}")
   expect read_word(shown(value)) == (value, "")
+}
+
+test "every character is printed so that it can be seen, and reads back" {
+  for code in 0..=0x10ffff {
+    c = Char.of(u32(code)) else continue
+    printed = shown("a{c}")
+    expect printed.chars.all(part => part == ' ' or not is_blank_on_screen(part))
+    expect read_word(printed) == ("a{c}", "")
+  }
+}
+
+fn is_blank_on_screen(c: Char) -> Bool {
+  c.is_space() or c.is_unsafe_to_print() or unicode.is_default_ignorable(c)
 }
