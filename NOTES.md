@@ -39,8 +39,8 @@ SPEC.md leaves these open. Each is followed by what the program does today.
 - Names and values have to be UTF-8 to be saved.
 - In a `load` file, values are JSON strings, unknown fields are refused and blank lines are skipped.
 - Models, devices and settings are listed in byte order, and `load` answers in the file's order.
-- A name or value that's empty, or has a space, `"`, `\`, `=` or a control character, is printed in
-  quotes, with escapes.
+- A name or value that's empty, or has a space, `"`, `\`, `=`, or a control or invisible character,
+  is printed in quotes, with escapes. Any space but the ordinary one is escaped too.
 - A command that only reads still needs to write to the store's folder, to confirm that the log is
   safe. On a full disk it may exit with 3 and no answer, until there's room for a copy of the log.
 - The log reports on standard error when it's created, repaired or rewritten.

@@ -1,4 +1,5 @@
 // The lines that the commands print.
+import unicode
 import matching/fleet { Generation, Match }
 import matching/settings { Plan, Settings }
 
@@ -6,12 +7,12 @@ import matching/settings { Plan, Settings }
 // report, is put in quotes and escaped.
 pub fn shown(text: Str) -> Text {
   is_plain = not text.is_empty()
-    and text.chars.all(c => not (c is '"' | '\\' | '=' or c.is_space() or c.is_unsafe_to_print()))
+    and text.chars.all(c => not (c is '"' | '\\' | '=' | ' ' or needs_escape(c)))
   if is_plain { return text }
 
   var quoted = "\""
   for c in text.chars {
-    if c.is_unsafe_to_print() {
+    if needs_escape(c) {
       quoted.add("\\u\{{Int(c).hex(1)}}")
     } else {
       if c is '"' | '\\' { quoted.push('\\') }
@@ -20,6 +21,11 @@ pub fn shown(text: Str) -> Text {
   }
 
   quoted + "\""
+}
+
+// Returns true for a character that's unsafe to print, can't be seen, or could pass for a space.
+fn needs_escape(c: Char) -> Bool {
+  c.is_unsafe_to_print() or unicode.is_default_ignorable(c) or (c.is_space() and c != ' ')
 }
 
 pub fn title(model: Str, number: Int) -> Text { "{shown(model)} generation {number}" }
