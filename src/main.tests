@@ -406,7 +406,8 @@ table BadLine   | text: Str                                      | message: Str 
   no_name       | `{"device":"a","model":"px","settings":{"":"1"}}` | `a setting's name can't be empty`
   no_device     | `{"device":"","model":"px","settings":{}}`     | `"device": can't be empty`
   no_model      | `{"device":"a","model":"","settings":{}}`      | `"model": can't be empty`
-  unknown_field | `{"device":"a","model":"px","settings":{},"x":1}` | `line 1: the name at column 42 isn't allowed here`
+  unknown_field | `{"device":"a","model":"px","settings":{},"x":1}` | `the name at column 42 isn't allowed here`
+  misspelled    | `{"Device":"a","model":"px","settings":{}}`    | `Device isn't allowed here. Did you mean device?`
   two_values    | `{"device":"a","model":"px","settings":{"b":"1","b":"2"}}` | `"settings.*": appears twice`
   two_reports   | `{"device":"well","model":"px","settings":{}}` | `well is given twice`
 }
