@@ -1,5 +1,6 @@
 // These tests run the real main on a simulated machine.
 import bytes
+import json
 import storage/events { Approval, Event, Retirement }
 import server/scenarios {
   CommandResult, check_all_or_nothing, check_concurrent, count_writes_containing, main_host,
@@ -419,6 +420,17 @@ test "one bad line refuses the whole file" {
     expect_error("load reports", 2, "line 4: {bad.message}")
     expect_error("load absent", 2, `"absent": no such file or folder`)
     expect ask("matches") == "well: px generation 1, distance 1\n"
+  })
+}
+
+test "whatever is wrong with a line, the message names that line alone" (name: Text) {
+  fields = `"device":"a","model":"px","settings":{}`
+  member = "{json.encode(name)}:1"
+  bad = each("\{{fields},{member}}", "\{{member}}", "\{\"settings\":\{{member}}}", member)
+  with_store(() => {
+    refused = run_command("db load -", input: "{two_reports}\n{bad}")
+    expect refused.exit_code == 2 and refused.stderr.starts_with("baselines: line 4: ")
+    expect refused.stderr.count("line ") == 1
   })
 }
 
