@@ -44,7 +44,9 @@ pub fn read_reports(file: Path?) -> List<Report> {
     line_number += 1
     if line.trim().is_empty() { return }
     ReportLine { device, model, settings } = json.decode_strict<ReportLine>(line) catch e {
-      fail BadInput { message: "line {line_number}: {e}" }
+      // The library only sees this line, so where it gives a line's number, that's always 1.
+      reason = "{e}"
+      fail BadInput { message: "line {line_number}: {reason.trim_prefix("line 1: ")}" }
     }
 
     // Reports carry no time, so there's no telling which of two is the current one.
