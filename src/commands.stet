@@ -14,8 +14,10 @@ pub fn init(db: Store) -> Text {
 
 pub fn approve(db: Store, model: Text, settings: Settings) -> Text {
   // The generation that it names is active, and has the settings that were asked for.
-  claim before title(_, number) {
-    last store.change returned saved
+  claim if succeeds { title called }
+  claim before title(named, number) {
+    named == model
+      and last store.change returned saved
       and saved.generation(model, number) is some(approved)
       and approved.settings == settings
       and not approved.is_retired

@@ -13,6 +13,7 @@ import ./input { BadInput }
 
 // No command answers until the log has confirmed that it's safe on disk.
 claim before io.write_stdout(_) { wal.wait_synced returned true }
+claim never uses wal.allow_losing_recent_writes
 claim never uses Stdout except [io.write_stdout, cli.read, cli.report]
 
 // Only an event changes the fleet, and only `append` writes one to the log.
@@ -20,6 +21,7 @@ claim never uses Fleet.approve except [events.apply]
 claim never uses Fleet.retire except [events.apply]
 claim never uses Fleet.report except [events.apply]
 claim never uses events.apply except [events.replay, store.append]
+claim never uses events.replay except [store.open_log]
 claim never uses wal.write except [store.append]
 
 // Keeps each model's approved baselines, and matches each device to its nearest one.
@@ -47,6 +49,8 @@ Options is cli.Cli { store as "STORE", command as "COMMAND" }
 fn run(db: Store, command: Command) -> Text {
   claim wal.write.calls.size <= 1
   claim if fails store.Failure.not_saved(_) { wal.write never returned _ }
+  claim if fails store.Failure.not_compacted { command is :compact }
+  claim if fails Refusal(_) or fails BadInput(_) { wal.write never called }
 
   // A refusal is an answer too, so once the log is open, it waits until the log is safe on disk.
   claim if fails Refusal(_) {

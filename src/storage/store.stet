@@ -79,15 +79,7 @@ fn run_locked<E>(db: Store, compaction: Compaction, decide: fn(Fleet) -> Event? 
 
   _lock = io.lock("{db.folder}/") catch e { fail Failure.unreadable("{e}") }
   var fleet = Fleet.new()
-  var log = wal.open_existing(
-    db.folder,
-    log_name,
-    record => events.replay(edit fleet, record),
-  ) catch e {
-    fail Failure.unreadable(e.operator_message())
-  }
-
-  log.set_checkpoint_size(db.compaction_bytes)
+  var log = open_log(db, edit fleet)
   with wal.Wal = edit log {
     decision = decide(fleet) catch refusal {
       make_durable(db, fleet, compaction)
@@ -105,6 +97,20 @@ fn run_locked<E>(db: Store, compaction: Compaction, decide: fn(Fleet) -> Event? 
   }
 
   fleet
+}
+
+// Replays the log into the fleet.
+fn open_log(db: Store, edit fleet: Fleet) -> wal.Writer {
+  var log = wal.open_existing(
+    db.folder,
+    log_name,
+    record => events.replay(edit fleet, record),
+  ) catch e {
+    fail Failure.unreadable(e.operator_message())
+  }
+
+  log.set_checkpoint_size(db.compaction_bytes)
+  log
 }
 
 fn append(edit fleet: Fleet, take event: Event) {
