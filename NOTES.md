@@ -12,6 +12,13 @@ SPEC.md leaves these open. Each is followed by what the program does today.
   didn't, nobody was ever shown that number, and the next approval gets it.
 - **May a model's last active generation be retired?** Yes, since a bad baseline has to be
   withdrawable. Its devices then have no match until another is approved.
+- **Should a read answer when the disk is full or read-only?** It needs to write to the store's
+  folder, to confirm that the log is safe. So it may exit with 3 and no answer, and after a crash it
+  does until there's room for a copy of the log. It could answer with a warning instead, but might
+  then name a generation that a power cut takes away.
+- **Must numbers stay used after a restore?** They don't. A store that's restored from an older
+  backup, or made again by `init` after its logs were deleted, gives out the lost numbers again.
+  Preventing that needs a record outside the store, or a command that skips numbers.
 
 ## Rules that must always hold
 1. I'm never shown a generation, or sent toward one, that a crash or a power cut could take away.
@@ -41,6 +48,5 @@ SPEC.md leaves these open. Each is followed by what the program does today.
 - Models, devices and settings are listed in byte order, and `load` answers in the file's order.
 - A name or value that's empty, or has a space, `"`, `\`, `=`, or a control or invisible character,
   is printed in quotes, with escapes. Any space but the ordinary one is escaped too.
-- A command that only reads still needs to write to the store's folder, to confirm that the log is
-  safe. On a full disk it may exit with 3 and no answer, until there's room for a copy of the log.
-- The log reports on standard error when it's created, repaired or rewritten.
+- The log reports on standard error when it's created, repaired or rewritten. If the note of its
+  length can't be synced, the command says so there too, and still succeeds.

@@ -66,9 +66,12 @@ active generations for each model, `plan` takes under a second, `matches` 2 seco
 - The events that a compaction lists are all accepted by an empty fleet, and give it the same
   models, generations, devices, matches and plans.
 - Nothing but help is printed on standard output until the log has confirmed that all of its records
-  are on disk. That relies on the log library's own proofs, and on a disk that keeps what it syncs.
-- A command never fails with "nothing was saved" once the log has taken its record, and only
-  `compact` fails with "the log couldn't be rewritten".
+  are on disk, and a refusal that has opened the log waits for that too. That relies on the log
+  library's own proofs, and on a disk that keeps what it syncs.
+- A command is never refused, and never fails with "nothing was saved", once the log has taken its
+  record. An event that the log didn't take isn't applied. Only `compact` fails with "the log
+  couldn't be rewritten".
+- A command that opens the log also runs the task that closes it, unless it's killed or panics.
 
 ## What's only tested
 - That the log hands back every record after a crash, and that a compaction's events are written and
@@ -77,11 +80,15 @@ active generations for each model, `plan` takes under a second, `matches` 2 seco
   cuts, failing disks and simultaneous commands, both in `compact` and in the compaction that happens
   as the log grows, whose size they lower. They check that a command's exit code and message say
   truly whether it saved, and damage each byte of a small log. A script also kills the real program.
+- That commands take turns, and that a compaction is given the current fleet, and writes it once.
+- That damage to a confirmed approval stops the store even after a power cut, however the command
+  after it ended, and that a refusal or a lack of room leaves nothing to repair.
 - Reading the input, turning the fleet into lines, the wording of answers and errors, and that a
   repeated approval adds nothing. Random series of all the commands that write are compared with a
   plain version of the spec: each one's whole answer, and after each, all that `generations`, `show`,
-  `matches` and `plan` print. Malformed input has examples of its own, and quoting has random text.
-  A script checks a large fleet's matches, and that a compaction leaves them as they were.
+  `matches` and `plan` print. Malformed input has examples of its own and random bytes, and quoting
+  has random text and every character. A script checks a large fleet's matches, and that a
+  compaction leaves them as they were.
 
 Each time the store is opened, the log's checksums and the order of its generation numbers are
 checked. If either is wrong, the command stops. The exception is a bad last record whose command
