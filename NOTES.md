@@ -1,24 +1,7 @@
 # Notes
 
 ## Open questions
-SPEC.md leaves these open. Each is followed by what the program does today.
-
-- **Does a setting that only one side has count as differing?** Yes. The plan adds one that the
-  device lacks, and removes one that the generation lacks.
-- **Are `50` and `50.0` the same value?** No. Names and values are text, and are compared exactly.
-- **Must a match be stored?** It isn't. Approvals, retirements and reports are stored, and a match
-  is worked out from them when it's asked for, so it can't be stale or outlive its generation.
-- **Is a number used up by an approval that a crash cut off?** Only if the approval survived. If it
-  didn't, nobody was ever shown that number, and the next approval gets it.
-- **May a model's last active generation be retired?** Yes, since a bad baseline has to be
-  withdrawable. Its devices then have no match until another is approved.
-- **Should a read answer when the disk is full or read-only?** It needs to write to the store's
-  folder, to confirm that the log is safe. So it may exit with 3 and no answer, and after a crash it
-  does until there's room for a copy of the log. It could answer with a warning instead, but might
-  then name a generation that a power cut takes away.
-- **Must numbers stay used after a restore?** They don't. A store that's restored from an older
-  backup, or made again by `init` after its logs were deleted, gives out the lost numbers again.
-  Preventing that needs a record outside the store, or a command that skips numbers.
+None.
 
 ## Rules that must always hold
 1. I'm never shown a generation, or sent toward one, that a crash or a power cut could take away.
@@ -26,12 +9,25 @@ SPEC.md leaves these open. Each is followed by what the program does today.
 3. Once I've approved a generation, its settings never change.
 4. A device is matched to a generation of its own model that isn't retired. No other such generation
    is closer, and a tie goes to the newer one.
-5. A match's distance is the number of settings that differ.
-6. Following a plan puts the device exactly on its generation, and touches nothing that was right.
+5. A match's distance is the number of settings that differ. Here and in rules 4 and 6, a device is
+   compared with the generation's settings with its pins laid over them, including pins that the
+   generation lacks, and protected settings don't count.
+6. Following a plan leaves no setting that differs, and touches nothing that was right.
 7. What a command has confirmed is kept. One that's cut off happens whole or not at all.
 8. Compacting the log never changes an answer.
+9. No plan sets or removes a protected setting, and following a plan leaves every pinned setting at
+   its pinned value.
+10. A setting that an active generation or a pin requires is never protected, so drift from it is
+    never hidden.
+11. Patterns and pins change whole or not at all, and once confirmed survive crashes and compaction.
 
 ## Other rules
+- A setting that only one side has differs. The plan adds one that the device lacks, and removes
+  one that neither the generation nor a pin has, unless it's protected.
+- Names and values are text, and are compared exactly, so `50` isn't `50.0`.
+- A match isn't stored. It's worked out when it's asked for, so it can't be stale.
+- An approval that's refused uses no number, and nor does one that didn't survive a crash.
+- A model's last active generation may be retired. Its devices then have no match.
 - Approving the same settings as the model's newest generation, while that one is active, adds
   nothing and answers with its number. The same settings as any other generation get a new number.
 - A generation needs at least one setting. A report may have none.
@@ -45,8 +41,32 @@ SPEC.md leaves these open. Each is followed by what the program does today.
   device that's in one `load` file twice.
 - Names and values have to be UTF-8 to be saved.
 - In a `load` file, values are JSON strings, unknown fields are refused and blank lines are skipped.
-- Models, devices and settings are listed in byte order, and `load` answers in the file's order.
-- A name or value that's empty, or has a space, `"`, `\`, `=`, or a control or invisible character,
-  is printed in quotes, with escapes. Any space but the ordinary one is escaped too.
+- Models, devices, settings, patterns and pins are listed in byte order, and `load` answers in the
+  file's order.
+- A name, value or pattern that's empty, or has a space, `"`, `\`, `=`, or a control or invisible
+  character, is printed in quotes, with escapes. Any space but the ordinary one is escaped too.
 - The log reports on standard error when it's created, repaired or rewritten. If the note of its
   length can't be synced, the command says so there too, and still succeeds.
+
+### Protected settings and pins
+- A pattern covers the setting of that name or, if it ends in `*`, every name that begins with the
+  text before that. Any other `*` is an ordinary character. Patterns may overlap.
+- `unprotect` removes exactly the patterns that it's given, and a pin's name is always exact.
+- `protect` and `unprotect` need a model with a generation, retired or not. `pin` and `unpin` need a
+  device that has reported. Each answers with the whole list, even an empty one.
+- Pinning a name again replaces its value, which may be empty. Adding what's there, or removing what
+  isn't, succeeds and changes nothing.
+- Giving those four commands no pattern or name, an empty one, the same one twice, or any text that
+  isn't UTF-8 is malformed.
+- `protect` is refused if a pattern covers a setting of one of the model's active generations, or
+  one that's pinned on one of its devices. `approve` and `pin` are refused if a setting is protected.
+- Such a refusal names one clash, with its generation or device: generations come first, oldest
+  first, then devices, and devices and settings go in byte order.
+- A retired generation may have protected settings, and `show` prints it whole. Reports are kept
+  whole too, so unprotecting makes a setting count again at once.
+- Pins last through reports, approvals and retirements. A report that moves the device to another
+  model drops them for good, and says how many if it had any.
+- The match of a device with pins ends with their number, though "no active generation" doesn't. A
+  plan's step for a pinned setting ends with `[pinned]`.
+- `exceptions` prints each model's patterns and then its devices' pins, and leaves out empty lists.
+  It refuses an unknown model.

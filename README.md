@@ -50,6 +50,13 @@ Every command reads the whole store into memory. With 100,000 devices of 50 sett
 active generations for each model, `plan` takes under a second, `matches` 2 seconds and `load`
 3 seconds, in 0.6 to 1.9 GB of memory.
 
+## Limits
+- Reads may fail on a full or read-only disk. A read writes to the store's folder, to confirm that
+  the log is safe, so it may exit with 3 and no answer. After a crash it does until there's room for
+  a copy of the log.
+- A store that's restored from an older backup, or made again by `init` after its logs were deleted,
+  reuses the generation numbers that it lost.
+
 ## What's proved
 - A match is to a generation of the device's own model that isn't retired. No other is closer, ties
   go to the newer one, and a device has a match whenever its model has such a generation.
