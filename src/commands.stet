@@ -1,7 +1,7 @@
 // What each command does. Each returns its answer, which it takes from a fleet that's safe on disk.
-import matching/fleet { Fleet, Generation, has_report }
-import matching/settings { Settings }
-import storage/events { Approval, Report, Retirement }
+import matching/fleet { Fleet, Generation, LatestReport, has_report }
+import matching/settings { Settings, overlaid }
+import storage/events { Approval, Pinning, Report, Retirement }
 import storage/store { Store }
 import ./output { shown, title }
 
@@ -90,7 +90,10 @@ pub fn report(db: Store, reports: [Report]) -> Text {
     for each_report in reports {
       earlier = before.latest_report(each_report.device) else continue
       if earlier.model != each_report.model {
-        lines.add(output.moved_line(each_report.device, earlier.model, each_report.model))
+        pin_count = before.pins(each_report.device).size
+        lines.add(
+          output.moved_line(each_report.device, earlier.model, each_report.model, pin_count)
+        )
       }
     }
 
@@ -113,11 +116,32 @@ pub fn matches(db: Store, only_model: Text?) -> Text {
 
 pub fn plan(db: Store, device: Text) -> Text {
   fleet = store.load(db)
-  latest = fleet.latest_report(device)
-    else fail Refusal { message: "{shown(device)} hasn't reported" }
+  latest = find_report(fleet, device)
   steps = fleet.plan_for(device)
     else fail Refusal { message: "{shown(latest.model)} has no active generation" }
   match_line(fleet, device) + output.plan_lines(steps, latest.settings)
+}
+
+pub fn pin(db: Store, device: Text, added: Settings) -> Text {
+  fleet = store.change(db, before => {
+    _ = find_report(before, device)
+    pins = overlaid(before.pins(device), added)
+    if pins == before.pins(device) { return none }
+    :pinned(Pinning { device, pins })
+  })
+
+  output.pin_lines(device, fleet.pins(device))
+}
+
+pub fn unpin(db: Store, device: Text, names: Set<Text>) -> Text {
+  fleet = store.change(db, before => {
+    _ = find_report(before, device)
+    pins = before.pins(device).filter((name, _) => not names.has(name))
+    if pins == before.pins(device) { return none }
+    :pinned(Pinning { device, pins })
+  })
+
+  output.pin_lines(device, fleet.pins(device))
 }
 
 pub fn compact(db: Store) -> Text {
@@ -138,4 +162,8 @@ fn chosen_models(fleet: Fleet, only_model: Text?) -> List<Text> {
 
 fn find_generation(fleet: Fleet, model: Text, number: Int) -> read Generation {
   fleet.generation(model, number) else fail Refusal { message: "there's no {title(model, number)}" }
+}
+
+fn find_report(fleet: Fleet, device: Text) -> LatestReport {
+  fleet.latest_report(device) else fail Refusal { message: "{shown(device)} hasn't reported" }
 }

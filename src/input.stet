@@ -12,6 +12,8 @@ pub type Name = Text where not it.is_empty(), "can't be empty"
 // which no device would ever report.
 pub type Utf8 = Text where system.raw_name_bytes(it) == it.bytes, "must be UTF-8"
 pub type Utf8Name = Utf8 where not it.is_empty(), "can't be empty"
+pub type SomeSettings = List<Utf8> where not it.is_empty(), "give at least one"
+pub type SomeNames = List<Utf8Name> where not it.is_empty(), "give at least one"
 
 pub data BadInput { message: Text }
 
@@ -30,6 +32,15 @@ pub fn parse_settings(arguments: [Text]) -> Settings {
   }
 
   settings
+}
+
+pub fn parse_names(arguments: [Text]) -> Set<Text> {
+  var names = Set<Text>()
+  for name in arguments {
+    if not names.add(name) { fail BadInput { message: "{shown(name)} is given twice" } }
+  }
+
+  names
 }
 
 data ReportLine { device: Name, model: Name, settings: Settings }

@@ -20,6 +20,7 @@ claim never uses Stdout except [io.write_stdout, cli.read, cli.report]
 claim never uses Fleet.approve except [events.apply]
 claim never uses Fleet.retire except [events.apply]
 claim never uses Fleet.report except [events.apply]
+claim never uses Fleet.set_pins except [events.apply]
 claim never uses events.apply except [events.replay, store.append]
 claim never uses events.replay except [store.open_log]
 claim never uses wal.write except [store.append]
@@ -39,9 +40,12 @@ type Command =
   | generations(model: input.Name?)             // list the generations
   // record all that a device runs
   | report(model: input.Utf8Name, device: input.Utf8Name, settings: List<input.Utf8>)
-  | load(file: cli.FileOrDash)  // record many reports, given as a line of JSON each
+  | load(file: cli.FileOrDash)   // record many reports, given as a line of JSON each
   | matches(model: input.Name?)  // list each device's nearest generation
-  | plan(device: input.Name)  // print what would move a device onto its nearest generation
+  | plan(device: input.Name)     // print what would move a device onto its nearest generation
+  // say what one device should run, given as NAME=VALUE...
+  | pin(device: input.Utf8Name, settings: input.SomeSettings)
+  | unpin(device: input.Utf8Name, names: input.SomeNames)  // remove a device's pins
   | compact  // drop replaced reports from the log now, which otherwise happens as it grows
 
 Options is cli.Cli { store as "STORE", command as "COMMAND" }
@@ -72,6 +76,8 @@ fn run(db: Store, command: Command) -> Text {
     :load(file) => commands.report(db, input.read_reports(file.path()))
     :matches(model) => commands.matches(db, model)
     :plan(device) => commands.plan(db, device)
+    :pin(device, settings) => commands.pin(db, device, input.parse_settings(settings))
+    :unpin(device, names) => commands.unpin(db, device, input.parse_names(names))
     :compact => commands.compact(db)
   }
 }

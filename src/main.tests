@@ -194,6 +194,64 @@ fn with_small_fleet(scene: fn()) {
   })
 }
 
+test "pin and unpin answer with all of the device's pins" {
+  with_small_fleet(() => {
+    expect ask("pin well rpm=1 'a b=' 'r*=2'")
+      == "well: 3 pinned\n  \"a b\"=\"\"\n  r*=2\n  rpm=1\n"
+    expect ask("unpin well 'r*' 'a b' absent") == "well: 1 pinned\n  rpm=1\n"
+    expect ask("pin well rpm=2 Z=1") == "well: 2 pinned\n  Z=1\n  rpm=2\n"
+    expect ask("unpin well rpm Z") == "well: 0 pinned\n"
+    expect_error(each("pin dam rpm=1", "unpin dam rpm"), 1, "dam hasn't reported")
+  })
+}
+
+test "pins last until the device moves to another model, and don't come back" {
+  with_small_fleet(() => {
+    _ = ask("pin well rpm=7 limit=9")
+    for command in ["report px well", "approve px rpm=9", "retire px 1", "compact"] {
+      _ = ask(command)
+      expect ask("unpin well absent") == "well: 2 pinned\n  limit=9\n  rpm=7\n"
+    }
+
+    expect ask("report qx well")
+      == "well: model changed from px to qx, 2 unpinned\nwell: qx has no active generation\n"
+    expect ask("report px well").starts_with("well: model changed from qx to px\n")
+    if each(false, true) { _ = ask("compact") }
+    expect ask("unpin well absent") == "well: 0 pinned\n"
+  })
+}
+
+test "adding what's there, or removing what isn't, writes nothing" {
+  with_small_fleet(() => {
+    expect ask("pin well rpm=counted") == ask("pin well rpm=counted")
+    _ = ask("unpin well absent")
+    expect count_writes_containing("counted") == 1
+  })
+}
+
+test "a malformed list is refused, and nothing is saved" {
+  latin = system.decode_file_name([0xb0, 'C'])
+  (command, message) = each(
+    ("pin well", "SETTINGS: give at least one (see --help)"),
+    ("pin well a=1 ''", `expected NAME=VALUE, but got ""`),
+    ("pin well a=1 =1", "a setting's name can't be empty"),
+    ("pin well a=1 a=1", "the setting a is given twice"),
+    ("pin well 'a={latin}'", "SETTINGS: must be UTF-8 (see --help)"),
+    ("pin '{latin}' a=1", "DEVICE: must be UTF-8 (see --help)"),
+    ("unpin well", "NAMES: give at least one (see --help)"),
+    ("unpin well rpm ''", "NAMES: can't be empty (see --help)"),
+    ("unpin well rpm rpm", "rpm is given twice"),
+    ("unpin well rpm '{latin}'", "NAMES: must be UTF-8 (see --help)"),
+    ("unpin '{latin}' rpm", "DEVICE: must be UTF-8 (see --help)"),
+  )
+  with_small_fleet(() => {
+    _ = ask("pin well rpm=7")
+    before = saved_bytes()
+    expect_error(command, 2, message)
+    expect saved_bytes() == before
+  })
+}
+
 const views: List<Text> = ["db generations", "db matches", "db plan well"]
 
 // Every command that writes, and one that reads.

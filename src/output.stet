@@ -40,13 +40,18 @@ pub fn setting_lines(settings: Settings) -> Text {
   entries.map(entry => "  {shown(entry.key)}={shown(entry.value)}\n").join("")
 }
 
+pub fn pin_lines(device: Str, pins: Settings) -> Text {
+  "{shown(device)}: {pins.size} pinned\n" + setting_lines(pins)
+}
+
 pub fn match_line(device: Str, model: Str, nearest: Match?) -> Text {
   found = nearest else return "{shown(device)}: {shown(model)} has no active generation\n"
   "{shown(device)}: {title(model, found.number)}, distance {found.distance}\n"
 }
 
-pub fn moved_line(device: Str, old_model: Str, new_model: Str) -> Text {
-  "{shown(device)}: model changed from {shown(old_model)} to {shown(new_model)}\n"
+pub fn moved_line(device: Str, old_model: Str, new_model: Str, pin_count: Int) -> Text {
+  unpinned = if pin_count > 0 { ", {pin_count} unpinned" } else { "" }
+  "{shown(device)}: model changed from {shown(old_model)} to {shown(new_model)}{unpinned}\n"
 }
 
 pub fn plan_lines(steps: Plan, running: Settings) -> Text {

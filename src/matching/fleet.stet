@@ -9,7 +9,10 @@ pub data Generation { model: Id<Model>, number: Int, settings: Settings, is_reti
 // Generation n is at position n - 1. None is ever removed, so its number can't be given out again.
 pub type Model { name: Text, generations: List<Id<Generation>> = [] }
 
-pub data Device { settings: Settings }
+// Its pins say what it should run, whatever its generation says.
+pub data Device { settings: Settings, pins: Settings = Map() }
+
+const no_pins: Settings = Map()
 
 pub data LatestReport { model: read Text, settings: read Settings }
 
@@ -84,6 +87,16 @@ pub spec fn has_same_reports(before: Fleet, after: Fleet) -> Bool {
   }
 }
 
+pub spec fn has_same_pins(before: Fleet, after: Fleet) -> Bool {
+  every device: Text { identical(after.pins(device), before.pins(device)) }
+}
+
+pub spec fn keeps_other_pins(before: Fleet, after: Fleet, device: Text) -> Bool {
+  every other: Text {
+    other == device or identical(after.pins(other), before.pins(other))
+  }
+}
+
 pub spec fn has_report(fleet: Fleet, device: Text, model: Text, settings: Settings) -> Bool {
   fleet.latest_report(device) is some(report)
     and report.model == model
@@ -126,7 +139,7 @@ pub fn Fleet.approve(edit self, model: Text, take settings: Settings) -> Int {
     and identical(added.settings, old settings)
     and not added.is_retired
   claim keeps_other_generations(old self, self, model, result)
-  claim has_same_reports(old self, self)
+  claim has_same_reports(old self, self) and has_same_pins(old self, self)
 
   model_id = @models.find_or_add_by(model, _ => Model { name: model })
   number = @models.at(model_id).generations.size + 1
@@ -143,7 +156,7 @@ pub fn Fleet.retire(edit self, model: Text, number: Int) -> Bool {
   }
 
   claim keeps_other_generations(old self, self, model, number)
-  claim has_same_reports(old self, self)
+  claim has_same_reports(old self, self) and has_same_pins(old self, self)
 
   id = @generation_id(model, number) else return false
   @generations.at(id).is_retired = true
@@ -157,11 +170,19 @@ pub fn Fleet.report(edit self, device: Text, model: Text, take settings: Setting
     other == device or identical(@latest_report(other), (old self).latest_report(other))
   }
 
-  claim has_same_generations(old self, self)
+  // Its pins last until it moves to another model.
+  claim if (old self).latest_report(device) is some(earlier) and earlier.model == model {
+    identical(@pins(device), (old self).pins(device))
+  } else {
+    @pins(device).is_empty()
+  }
+
+  claim has_same_generations(old self, self) and keeps_other_pins(old self, self, device)
 
   model_id = @models.find_or_add_by(model, _ => Model { name: model })
   id = @devices.find_or_add_by(device, _ => Device { settings: Map() })
   @devices.at(id).settings = settings
+  if @device_models.owner_of(id) != model_id { @devices.at(id).pins = Map() }
   @device_models.put(model_id, id)
 }
 
@@ -169,6 +190,23 @@ pub fn Fleet.latest_report(self, device: Text) -> LatestReport? {
   id = try @devices.find(device)
   model_id = @device_models.owner_of(id) else panic("every device has a model")
   LatestReport { model: @models.at(model_id).name, settings: @devices.at(id).settings }
+}
+
+pub fn Fleet.pins(self, device: Text) -> read Settings {
+  id = @devices.find(device) else return no_pins
+  @devices.at(id).pins
+}
+
+// Replaces all of a device's pins. Returns false, and changes nothing, if it hasn't reported.
+pub fn Fleet.set_pins(edit self, device: Text, take pins: Settings) -> Bool {
+  claim result == ((old self).latest_report(device) is not none)
+  claim if result { identical(@pins(device), old pins) } else { identical(self, old self) }
+  claim keeps_other_pins(old self, self, device)
+  claim has_same_generations(old self, self) and has_same_reports(old self, self)
+
+  id = @devices.find(device) else return false
+  @devices.at(id).pins = pins
+  true
 }
 
 // Returns none if the device hasn't reported, or if its model has no active generation.

@@ -8,6 +8,16 @@ pub type Settings = Map<Text, Text>
 pub type Plan = Map<Text, Step>
 pub type Step = set(Text) | remove
 
+// Returns the settings with `top` laid over them.
+pub fn overlaid(take settings: Settings, top: Settings) -> Settings {
+  claim every name: Text {
+    result.get(name) == (top.get(name) else (old settings).get(name))
+  }
+
+  for name, value in top { settings[name] = value }
+  settings
+}
+
 // Returns what has to change for a device that runs `running` to run `wanted`.
 pub fn plan(running: Settings, wanted: Settings) -> Plan {
   // It has a step for each setting that differs, and for no other.

@@ -3,28 +3,34 @@ pub module
 
 import bytes { Bytes }
 import matching/fleet {
-  Fleet, has_report, has_same_generations, has_same_reports, keeps_history, keeps_other_generations,
+  Fleet, has_report, has_same_generations, has_same_pins, has_same_reports, keeps_history,
+  keeps_other_generations, keeps_other_pins,
 }
 import matching/settings { Settings }
 
 // A command writes at most one event, so a crash keeps all of its work or none. Matches aren't
 // saved: they're worked out from the fleet, so that none can outlive its generation.
-pub type Event = approved(Approval) | retired(Retirement) | reported(List<Report>)
+pub type Event = approved(Approval) | retired(Retirement) | reported(List<Report>) | pinned(Pinning)
 
 pub data Approval { model: Text, number: Int, settings: Settings }
 pub data Retirement { model: Text, number: Int }
 pub data Report { device: Text, model: Text, settings: Settings }
 
+// This holds the whole list, which takes the place of the old one.
+pub data Pinning { device: Text, pins: Settings }
+
 pub Event is Bytes { is_saved = true }
 
 claim every event: Event { bytes.try_decode<Event>(bytes.encode(event)) == event }
 
-// An approval has to take its model's next number, and a retirement has to name a generation.
+// An approval has to take its model's next number, a retirement has to name a generation, and pins
+// need a device.
 pub fn can_follow(fleet: Fleet, event: Event) -> Bool {
   match event {
     :approved(approval) => approval.number == fleet.last_number(approval.model) + 1
     :retired(retirement) => fleet.generation(retirement.model, retirement.number) is not none
     :reported(_) => true
+    :pinned(pinning) => fleet.latest_report(pinning.device) is not none
   }
 }
 
@@ -37,14 +43,21 @@ pub spec fn leads_to(before: Fleet, event: Event, after: Fleet) -> Bool {
       and not added.is_retired
       and keeps_other_generations(before, after, model, number)
       and has_same_reports(before, after)
+      and has_same_pins(before, after)
     :retired(Retirement { model, number }) => before.generation(model, number) is some(was)
       and after.generation(model, number) is some(now)
       and identical(now.settings, was.settings)
       and now.is_retired
       and keeps_other_generations(before, after, model, number)
       and has_same_reports(before, after)
-    :reported(reports) =>
-      records_reports(before, reports, after) and has_same_generations(before, after)
+      and has_same_pins(before, after)
+    :reported(reports) => records_reports(before, reports, after)
+      and drops_moved_pins(before, reports, after)
+      and has_same_generations(before, after)
+    :pinned(Pinning { device, pins }) => identical(after.pins(device), pins)
+      and keeps_other_pins(before, after, device)
+      and has_same_generations(before, after)
+      and has_same_reports(before, after)
   }
 }
 
@@ -55,6 +68,18 @@ pub spec fn records_reports(before: Fleet, reports: [Report], after: Fleet) -> B
       has_report(after, device, last.model, last.settings)
     } else {
       identical(after.latest_report(device), before.latest_report(device))
+    }
+  }
+}
+
+// A device loses its pins if any of these reports gives it a new model, and otherwise keeps them.
+spec fn drops_moved_pins(before: Fleet, reports: [Report], after: Fleet) -> Bool {
+  every device: Text {
+    if before.latest_report(device) is some(earlier)
+        and reports.all(report => report.device != device or report.model == earlier.model) {
+      identical(after.pins(device), before.pins(device))
+    } else {
+      after.pins(device).is_empty()
     }
   }
 }
@@ -72,6 +97,7 @@ pub fn apply(edit fleet: Fleet, take event: Event) -> Bool {
     }
     :retired(retirement) => return fleet.retire(retirement.model, retirement.number)
     :reported(reports) => record_reports(edit fleet, reports)
+    :pinned(pinning) => return fleet.set_pins(pinning.device, pinning.pins)
   }
 
   true
@@ -79,6 +105,7 @@ pub fn apply(edit fleet: Fleet, take event: Event) -> Bool {
 
 fn record_reports(edit fleet: Fleet, take reports: List<Report>) {
   claim records_reports(old fleet, reports, fleet) and has_same_generations(old fleet, fleet)
+  claim drops_moved_pins(old fleet, reports, fleet)
 
   for report in take reports { fleet.report(report.device, report.model, report.settings) }
 }

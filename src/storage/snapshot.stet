@@ -2,7 +2,7 @@
 part proofs/snapshot
 
 import matching/fleet { Fleet, is_empty }
-import ./events { Approval, Event, Report, Retirement, can_follow, leads_to }
+import ./events { Approval, Event, Pinning, Report, Retirement, can_follow, leads_to }
 
 // The events that have been put so far. Only the proof keeps them.
 type Written = ProofOnly<List<Event>>
@@ -46,6 +46,8 @@ internal fn write(fleet: Fleet, put: fn(Event)) -> Written {
 
       latest = fleet.latest_report(device) else panic("a listed device has reported")
       emit(edit written, :reported([Report { device, model, settings: latest.settings }]), put)
+      pins = fleet.pins(device)
+      if not pins.is_empty() { emit(edit written, :pinned(Pinning { device, pins }), put) }
     }
   }
 
@@ -96,6 +98,7 @@ spec fn builds(written: [Event], now: Fleet) -> Bool {
 spec fn is_same_fleet(fleet: Fleet, other: Fleet) -> Bool {
   every model: Text { has_all_generations(fleet, other, model) } and every device: Text {
     identical(other.latest_report(device), fleet.latest_report(device))
+      and identical(other.pins(device), fleet.pins(device))
   }
 }
 

@@ -3,15 +3,21 @@ import matching/settings { Settings }
 import ./events { replay }
 
 type Name = a | b | c
-type Action = approve(Name, Settings) | retire(Name, u8) | report(Name, Name, Settings)
 
-test "a snapshot rebuilds every model, generation and report" (actions: List<Action>) {
+type Action =
+  | approve(Name, Settings)
+  | retire(Name, u8)
+  | report(Name, Name, Settings)
+  | pin(Name, Settings)
+
+test "a snapshot rebuilds every model, generation, report and pin" (actions: List<Action>) {
   var fleet = Fleet.new(), rebuilt = Fleet.new()
   for action in actions {
     match action {
       :approve(model, settings) => _ = fleet.approve(model.name, settings)
       :retire(model, number) => _ = fleet.retire(model.name, number % 4)
       :report(device, model, settings) => fleet.report(device.name, model.name, settings)
+      :pin(device, pins) => _ = fleet.set_pins(device.name, pins)
     }
   }
 
@@ -22,6 +28,7 @@ test "a snapshot rebuilds every model, generation and report" (actions: List<Act
     expect rebuilt.device_names(name) == fleet.device_names(name)
     expect rebuilt.nearest(name) == fleet.nearest(name)
     expect rebuilt.latest_report(name) == fleet.latest_report(name)
+    expect rebuilt.pins(name) == fleet.pins(name)
     expect rebuilt.last_number(name) == fleet.last_number(name)
     for number in 1..=fleet.last_number(name) {
       expect fleet.generation(name, number) is some(was)
