@@ -119,7 +119,7 @@ pub fn plan(db: Store, device: Text) -> Text {
   latest = find_report(fleet, device)
   steps = fleet.plan_for(device)
     else fail Refusal { message: "{shown(latest.model)} has no active generation" }
-  match_line(fleet, device) + output.plan_lines(steps, latest.settings)
+  match_line(fleet, device) + output.plan_lines(steps, latest.settings, fleet.pins(device))
 }
 
 pub fn pin(db: Store, device: Text, added: Settings) -> Text {
@@ -151,7 +151,7 @@ pub fn compact(db: Store) -> Text {
 
 fn match_line(fleet: Fleet, device: Text) -> Text {
   latest = fleet.latest_report(device) else panic("only a device that has reported is matched")
-  output.match_line(device, latest.model, fleet.nearest(device))
+  output.match_line(device, latest.model, fleet.nearest(device), fleet.pins(device).size)
 }
 
 fn chosen_models(fleet: Fleet, only_model: Text?) -> List<Text> {

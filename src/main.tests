@@ -205,6 +205,25 @@ test "pin and unpin answer with all of the device's pins" {
   })
 }
 
+test "pins decide which generation is nearest, and their steps are marked" {
+  with_small_fleet(() => {
+    // The mode was all that made the older generation nearer.
+    _ = ask("pin well mode=auto limit=9")
+    expect ask("matches") == "well: px generation 2, distance 2, 2 pinned\n"
+    expect ask("plan well") == """
+      well: px generation 2, distance 2, 2 pinned
+        set limit=9 (missing) [pinned]
+        set rpm=2 (now 3)
+
+      """
+    expect ask("report px well rpm=1 mode=auto limit=9")
+      == "well: px generation 1, distance 0, 2 pinned\n"
+
+    for number in [1, 2] { _ = ask("retire px {number}") }
+    expect ask("matches") == "well: px has no active generation\n"
+  })
+}
+
 test "pins last until the device moves to another model, and don't come back" {
   with_small_fleet(() => {
     _ = ask("pin well rpm=7 limit=9")

@@ -44,9 +44,10 @@ pub fn pin_lines(device: Str, pins: Settings) -> Text {
   "{shown(device)}: {pins.size} pinned\n" + setting_lines(pins)
 }
 
-pub fn match_line(device: Str, model: Str, nearest: Match?) -> Text {
+pub fn match_line(device: Str, model: Str, nearest: Match?, pin_count: Int) -> Text {
   found = nearest else return "{shown(device)}: {shown(model)} has no active generation\n"
-  "{shown(device)}: {title(model, found.number)}, distance {found.distance}\n"
+  pinned = if pin_count > 0 { ", {pin_count} pinned" } else { "" }
+  "{shown(device)}: {title(model, found.number)}, distance {found.distance}{pinned}\n"
 }
 
 pub fn moved_line(device: Str, old_model: Str, new_model: Str, pin_count: Int) -> Text {
@@ -54,7 +55,7 @@ pub fn moved_line(device: Str, old_model: Str, new_model: Str, pin_count: Int) -
   "{shown(device)}: model changed from {shown(old_model)} to {shown(new_model)}{unpinned}\n"
 }
 
-pub fn plan_lines(steps: Plan, running: Settings) -> Text {
+pub fn plan_lines(steps: Plan, running: Settings, pins: Settings) -> Text {
   var lines = ""
   for name in steps.keys().sorted() {
     action = match steps[name] {
@@ -63,7 +64,8 @@ pub fn plan_lines(steps: Plan, running: Settings) -> Text {
     }
 
     now = if running.get(name) is some(value) { "now {shown(value)}" } else { "missing" }
-    lines.add("  {action} ({now})\n")
+    mark = if pins.has(name) { " [pinned]" } else { "" }
+    lines.add("  {action} ({now}){mark}\n")
   }
 
   lines

@@ -18,6 +18,7 @@ const setting_names: List<Text> = ["Z", "a", "b"]
 
 pub type Value = unset | low | high
 pub type Config = [Value; 3]
+pub type Choice = [Bool; 3]
 pub type Small = Int where 0 <= it <= 4
 pub data Reading { site: Site, pump: Pump, config: Config }
 pub type Readings = List<Reading> where it.size <= 3
@@ -28,6 +29,8 @@ pub type Request =
   | retire(Pump, Small)
   | report(Reading)
   | load(Readings)
+  | pin(Site, Config)
+  | unpin(Site, Choice)
   | compact
 
 pub type Question = generations(Pump?) | show(Pump, Int) | matches(Pump?) | plan(Site)
@@ -46,6 +49,17 @@ fn as_arguments(config: Config) -> Text {
   given_settings(config).map(((name, value)) => " {name}={value}").join("")
 }
 
+fn chosen(words: [Text], choice: [Bool]) -> List<Text> {
+  var picked = List<Text>()
+  for i, word in words {
+    if choice[i] { picked.push(word) }
+  }
+
+  picked
+}
+
+fn as_words(words: [Text]) -> Text { words.reversed().map(word => " '{word}'").join("") }
+
 fn as_json(reading: Reading) -> Text {
   settings =
     given_settings(reading.config).map(((name, value)) => "\"{name}\":\"{value}\"").join(",")
@@ -60,6 +74,8 @@ pub fn Request.arguments(self) -> Text {
     :report(Reading { site, pump, config }) =>
       "report {pump.text} '{site.text}'{as_arguments(config)}"
     :load(_) => "load -"
+    :pin(site, config) => "pin '{site.text}'{as_arguments(config)}"
+    :unpin(site, choice) => "unpin '{site.text}'{as_words(chosen(setting_names, choice))}"
     :compact => "compact"
   }
 }
@@ -78,9 +94,15 @@ pub fn Question.arguments(self) -> Text {
   }
 }
 
+const blank: Config = [:unset; 3]
+
 data Baseline { pump: Pump, number: Int, config: Config, is_retired: Bool = false }
 
-pub type PlainStore { baselines: List<Baseline> = [], readings: Map<Site, Reading> = Map() }
+pub type PlainStore {
+  baselines: List<Baseline> = [],
+  readings: Map<Site, Reading> = Map(),
+  pins: [Config; 3] = [blank; 3],
+}
 
 pub fn PlainStore.new() -> PlainStore { PlainStore {} }
 
@@ -88,6 +110,10 @@ fn printed(stdout: Text) -> CommandResult { CommandResult { stdout } }
 
 fn refused(message: Str, exit_code: Int = 1) -> CommandResult {
   CommandResult { exit_code, stderr: "baselines: {message}\n" }
+}
+
+fn missing(operand: Str) -> CommandResult {
+  refused("{operand}: give at least one (see --help)", exit_code: 2)
 }
 
 pub fn PlainStore.run(edit self, request: Request) -> CommandResult {
@@ -101,6 +127,8 @@ pub fn PlainStore.run(edit self, request: Request) -> CommandResult {
     }
     :report(reading) => @load([reading])
     :load(readings) => @load(readings)
+    :pin(site, config) => @pin(site, config)
+    :unpin(site, choice) => @unpin(site, choice)
     :compact => printed("the store is compacted\n")
   }
 }
@@ -129,14 +157,46 @@ fn PlainStore.load(edit self, readings: [Reading]) -> CommandResult {
   for reading in readings {
     if @readings.get(reading.site) is some(earlier) and earlier.pump != reading.pump {
       moves.add(
-        "{reading.site.shown}: model changed from {earlier.pump.text} to {reading.pump.text}\n"
+        "{reading.site.shown}: model changed from {earlier.pump.text} to {reading.pump.text}"
       )
+      moves.add(@line_end(reading.site, "unpinned"))
+      @pins[Int(reading.site)] = blank
     }
 
     @readings[reading.site] = reading
   }
 
   printed(moves + readings.map(reading => @match_line(reading)).join(""))
+}
+
+fn PlainStore.pin(edit self, site: Site, config: Config) -> CommandResult {
+  if config == blank { return missing("SETTINGS") }
+  if not @readings.has(site) { return refused("{site.shown} hasn't reported") }
+  for i, value in config {
+    if value != :unset { @pins[Int(site)][i] = value }
+  }
+
+  printed(@pin_list(site))
+}
+
+fn PlainStore.unpin(edit self, site: Site, choice: Choice) -> CommandResult {
+  if not choice.has(true) { return missing("NAMES") }
+  if not @readings.has(site) { return refused("{site.shown} hasn't reported") }
+  for i, is_chosen in choice {
+    if is_chosen { @pins[Int(site)][i] = :unset }
+  }
+
+  printed(@pin_list(site))
+}
+
+fn PlainStore.pin_count(self, site: Site) -> Int { given_settings(@pins[Int(site)]).size }
+
+fn PlainStore.pin_list(self, site: Site) -> Text {
+  "{site.shown}: {@pin_count(site)} pinned\n" + listed(@pins[Int(site)])
+}
+
+fn PlainStore.line_end(self, site: Site, word: Str) -> Text {
+  if @pin_count(site) == 0 { "\n" } else { ", {@pin_count(site)} {word}\n" }
 }
 
 // Every way of looking at the store, including at the first generation that a model doesn't have.
@@ -157,16 +217,13 @@ pub fn PlainStore.answer(self, question: Question) -> CommandResult {
       @list(only, pump => @baselines.filter(baseline => baseline.pump == pump).map(heading))
     :show(pump, number) => {
       at = @find(pump, number) else return refused("there's no {pump.text} generation {number}")
-      settings = given_settings(@baselines[at].config).reversed()
-      printed(
-        heading(@baselines[at]) + settings.map(((name, value)) => "  {name}={value}\n").join("")
-      )
+      printed(heading(@baselines[at]) + listed(@baselines[at].config))
     }
     :matches(only) => @list(only, pump => @readings_of(pump).map(reading => @match_line(reading)))
     :plan(site) => {
       reading = @readings.get(site) else return refused("{site.shown} hasn't reported")
       best = @nearest(reading) else return refused("{reading.pump.text} has no active generation")
-      printed(@match_line(reading) + steps(reading.config, best.config).join(""))
+      printed(@match_line(reading) + @steps(reading, best).join(""))
     }
   }
 }
@@ -192,13 +249,14 @@ fn PlainStore.readings_of(self, pump: Pump) -> List<Reading> {
 
 fn PlainStore.nearest(self, reading: Reading) -> Baseline? {
   active = @baselines.filter(baseline => baseline.pump == reading.pump and not baseline.is_retired)
-  active.min_by(baseline => (steps(reading.config, baseline.config).size, -baseline.number))
+  active.min_by(baseline => (@steps(reading, baseline).size, -baseline.number))
 }
 
 fn PlainStore.match_line(self, reading: Reading) -> Text {
   start = "{reading.site.shown}: {reading.pump.text}"
   best = @nearest(reading) else return "{start} has no active generation\n"
-  "{start} generation {best.number}, distance {steps(reading.config, best.config).size}\n"
+  "{start} generation {best.number}, distance {@steps(reading, best).size}"
+    + @line_end(reading.site, "pinned")
 }
 
 fn heading(baseline: Baseline) -> Text {
@@ -208,13 +266,21 @@ fn heading(baseline: Baseline) -> Text {
   "{baseline.pump.text} generation {baseline.number}: {status}, {size} {noun}\n"
 }
 
-fn steps(running: Config, wanted: Config) -> List<Text> {
+fn listed(config: Config) -> Text {
+  given_settings(config).reversed().map(((name, value)) => "  {name}={value}\n").join("")
+}
+
+fn PlainStore.steps(self, reading: Reading, baseline: Baseline) -> List<Text> {
   var lines = List<Text>()
   for i, name in setting_names {
-    if running[i] == wanted[i] { continue }
-    action = if wanted[i] == :unset { "remove {name}" } else { "set {name}={wanted[i]}" }
-    now = if running[i] == :unset { "missing" } else { "now {running[i]}" }
-    lines.push("  {action} ({now})\n")
+    running = reading.config[i]
+    pin = @pins[Int(reading.site)][i]
+    wanted = if pin == :unset { baseline.config[i] } else { pin }
+    if running == wanted { continue }
+    action = if wanted == :unset { "remove {name}" } else { "set {name}={wanted}" }
+    now = if running == :unset { "missing" } else { "now {running}" }
+    mark = if pin == :unset { "" } else { " [pinned]" }
+    lines.push("  {action} ({now}){mark}\n")
   }
 
   lines

@@ -216,7 +216,7 @@ pub fn Fleet.nearest(self, device: Text) -> Match? {
     @latest_report(device) is some(report)
       and @generation(report.model, found.number) is some(chosen)
       and not chosen.is_retired
-      and found.distance == distance(report.settings, chosen.settings)
+      and found.distance == distance(report.settings, chosen.settings, @pins(device))
   }
 
   // If there's any active generation, there's a match that's closer, or as close and no older.
@@ -225,17 +225,19 @@ pub fn Fleet.nearest(self, device: Text) -> Match? {
         and @generation(report.model, number) is some(rival)
         and not rival.is_retired {
       result is some(found)
-        and found.distance <= distance(report.settings, rival.settings)
-        and (found.distance < distance(report.settings, rival.settings) or found.number >= number)
+        and found.distance <= distance(report.settings, rival.settings, @pins(device))
+        and (found.distance < distance(report.settings, rival.settings, @pins(device))
+          or found.number >= number)
     }
   }
 
   report = try @latest_report(device)
+  pins = @pins(device)
   var best: Match? = none
   for number in 1..@last_number(report.model) + 1 {
     generation = @generation(report.model, number) else panic("numbers have no gaps")
     if generation.is_retired { continue }
-    candidate = Match { number, distance: distance(report.settings, generation.settings) }
+    candidate = Match { number, distance: distance(report.settings, generation.settings, pins) }
     if best is some(found) and found.distance < candidate.distance { continue }
     best = candidate
   }
@@ -250,14 +252,14 @@ pub fn Fleet.plan_for(self, device: Text) -> Plan? {
     @nearest(device) is some(found)
       and @latest_report(device) is some(report)
       and @generation(report.model, found.number) is some(target)
-      and steps == plan(report.settings, target.settings)
+      and steps == plan(report.settings, target.settings, @pins(device))
       and steps.size == found.distance
   }
 
   found = try @nearest(device)
   report = @latest_report(device) else panic("a matched device has reported")
   target = @generation(report.model, found.number) else panic("a match's generation exists")
-  plan(report.settings, target.settings)
+  plan(report.settings, target.settings, @pins(device))
 }
 
 // Returns whether the model has a generation or a device. One that had only devices, which have all

@@ -18,67 +18,56 @@ pub fn overlaid(take settings: Settings, top: Settings) -> Settings {
   settings
 }
 
-// Returns what has to change for a device that runs `running` to run `wanted`.
-pub fn plan(running: Settings, wanted: Settings) -> Plan {
+// Returns what has to change for a device that runs `running` to run `baseline`, with `overrides`
+// laid over it.
+pub fn plan(running: Settings, baseline: Settings, overrides: Settings) -> Plan {
   // It has a step for each setting that differs, and for no other.
-  claim every name: Text { result.has(name) == (running.get(name) != wanted.get(name)) }
+  claim every name: Text {
+    result.has(name) == (running.get(name) != wanted(baseline, overrides, name))
+  }
 
   // A device that follows it ends up with exactly the wanted settings.
   claim every name: Text {
-    match result.get(name) {
-      some(:set(value)) => wanted.get(name) == value
-      some(:remove) => not wanted.has(name)
-      none => wanted.get(name) == running.get(name)
-    }
+    after_plan(running, result, name) == wanted(baseline, overrides, name)
   }
 
-  claim result.size == distance(running, wanted)
+  claim result.size == distance(running, baseline, overrides)
 
   var steps: Plan = Map()
-  for name, value in wanted {
-    invariant every other: Text {
-      steps.get(other)
-        == if _rest.has(other) or not wanted.has(other) {
-          none
-        } else {
-          step_for(running, wanted, other)
-        }
-    }
-
-    invariant steps.size + _rest.entry_list().count(entry => running.get(entry.key) != entry.value)
-      == wanted.count((k, v) => running.get(k) != v)
-
+  for name, value in overrides {
     if running.get(name) != value { steps[name] = :set(value) }
   }
 
+  for name, value in baseline {
+    if running.get(name) != value and not overrides.has(name) { steps[name] = :set(value) }
+  }
+
   for name, _ in running {
-    invariant every other: Text {
-      steps.get(other)
-        == if _rest.has(other) and not wanted.has(other) {
-          none
-        } else {
-          step_for(running, wanted, other)
-        }
-    }
-
-    invariant steps.size + _rest.entry_list().count(entry => not wanted.has(entry.key))
-      == distance(running, wanted)
-
-    if not wanted.has(name) { steps[name] = :remove }
+    if not baseline.has(name) and not overrides.has(name) { steps[name] = :remove }
   }
 
   steps
 }
 
-// Returns how many settings differ. It builds no plan, since matching calls it for every
-// generation.
-pub fn distance(running: Settings, wanted: Settings) -> Int {
-  changed_or_missing = wanted.count((name, value) => running.get(name) != value)
-  extra = running.count((name, _) => not wanted.has(name))
-  changed_or_missing + extra
+// Returns how many settings differ. It builds no plan and copies no settings, since matching calls
+// it for every generation.
+pub fn distance(running: Settings, baseline: Settings, overrides: Settings) -> Int {
+  off_override = overrides.count((name, value) => running.get(name) != value)
+  off_baseline =
+    baseline.count((name, value) => running.get(name) != value and not overrides.has(name))
+  extra = running.count((name, _) => not baseline.has(name) and not overrides.has(name))
+  off_override + off_baseline + extra
 }
 
-spec fn step_for(running: Settings, wanted: Settings, name: Text) -> Step? {
-  if running.get(name) == wanted.get(name) { return none }
-  if wanted.get(name) is some(value) { Step.set(value) } else { Step.remove }
+spec fn wanted(baseline: Settings, overrides: Settings, name: Text) -> Text? {
+  if overrides.has(name) { overrides.get(name) } else { baseline.get(name) }
+}
+
+// The value that a setting has once the device has followed the plan.
+pub spec fn after_plan(running: Settings, steps: Plan, name: Text) -> Text? {
+  match steps.get(name) {
+    some(:set(value)) => value
+    some(:remove) => none
+    none => running.get(name)
+  }
 }
