@@ -1,7 +1,8 @@
 // What each command does. Each returns its answer, which it takes from a fleet that's safe on disk.
 import matching/fleet { Fleet, Generation, LatestReport, has_report }
+import matching/patterns { Patterns, first_protected }
 import matching/settings { Settings, overlaid }
-import storage/events { Approval, Pinning, Report, Retirement }
+import storage/events { Approval, Pinning, Protection, Report, Retirement }
 import storage/store { Store }
 import ./output { shown, title }
 
@@ -28,6 +29,8 @@ pub fn approve(db: Store, model: Text, settings: Settings) -> Text {
   }
 
   fleet = store.change(db, before => {
+    check_unprotected(before, model, settings)
+
     // An approval that was cut off may have been saved, so running it again mustn't add a twin.
     last = before.last_number(model)
     if before.generation(model, last) is some(newest)
@@ -122,9 +125,32 @@ pub fn plan(db: Store, device: Text) -> Text {
   match_line(fleet, device) + output.plan_lines(steps, latest.settings, fleet.pins(device))
 }
 
+pub fn protect(db: Store, model: Text, added: Patterns) -> Text {
+  fleet = store.change(db, before => {
+    check_has_generation(before, model)
+    check_not_required(before, model, added)
+    patterns = before.patterns(model).union(added)
+    if patterns == before.patterns(model) { return none }
+    :protected(Protection { model, patterns })
+  })
+
+  output.pattern_lines(model, fleet.patterns(model))
+}
+
+pub fn unprotect(db: Store, model: Text, removed: Patterns) -> Text {
+  fleet = store.change(db, before => {
+    check_has_generation(before, model)
+    patterns = before.patterns(model).difference(removed)
+    if patterns == before.patterns(model) { return none }
+    :protected(Protection { model, patterns })
+  })
+
+  output.pattern_lines(model, fleet.patterns(model))
+}
+
 pub fn pin(db: Store, device: Text, added: Settings) -> Text {
   fleet = store.change(db, before => {
-    _ = find_report(before, device)
+    check_unprotected(before, find_report(before, device).model, added)
     pins = overlaid(before.pins(device), added)
     if pins == before.pins(device) { return none }
     :pinned(Pinning { device, pins })
@@ -166,4 +192,31 @@ fn find_generation(fleet: Fleet, model: Text, number: Int) -> read Generation {
 
 fn find_report(fleet: Fleet, device: Text) -> LatestReport {
   fleet.latest_report(device) else fail Refusal { message: "{shown(device)} hasn't reported" }
+}
+
+fn check_has_generation(fleet: Fleet, model: Text) {
+  if fleet.last_number(model) == 0 { fail Refusal { message: "{shown(model)} has no generation" } }
+}
+
+fn check_unprotected(fleet: Fleet, model: Text, settings: Settings) {
+  if first_protected(fleet.patterns(model), settings) is some(name) {
+    fail Refusal { message: "{shown(name)} is protected for {shown(model)}" }
+  }
+}
+
+// Of several clashes, it names the first in the order of the lists, which a compaction can't
+// change.
+fn check_not_required(fleet: Fleet, model: Text, patterns: Patterns) {
+  for number in 1..=fleet.last_number(model) {
+    generation = find_generation(fleet, model, number)
+    if not generation.is_retired and first_protected(patterns, generation.settings) is some(name) {
+      fail Refusal { message: "can't protect {shown(name)}: {title(model, number)} sets it" }
+    }
+  }
+
+  for device in fleet.device_names(model) {
+    if first_protected(patterns, fleet.pins(device)) is some(name) {
+      fail Refusal { message: "can't protect {shown(name)}: it's pinned on {shown(device)}" }
+    }
+  }
 }

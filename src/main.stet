@@ -21,6 +21,7 @@ claim never uses Fleet.approve except [events.apply]
 claim never uses Fleet.retire except [events.apply]
 claim never uses Fleet.report except [events.apply]
 claim never uses Fleet.set_pins except [events.apply]
+claim never uses Fleet.set_patterns except [events.apply]
 claim never uses events.apply except [events.replay, store.append]
 claim never uses events.replay except [store.open_log]
 claim never uses wal.write except [store.append]
@@ -43,6 +44,9 @@ type Command =
   | load(file: cli.FileOrDash)   // record many reports, given as a line of JSON each
   | matches(model: input.Name?)  // list each device's nearest generation
   | plan(device: input.Name)     // print what would move a device onto its nearest generation
+  // leave settings out of matches and plans, by name or as PREFIX*
+  | protect(model: input.Utf8Name, patterns: input.SomeNames)
+  | unprotect(model: input.Utf8Name, patterns: input.SomeNames)  // remove a model's patterns
   // say what one device should run, given as NAME=VALUE...
   | pin(device: input.Utf8Name, settings: input.SomeSettings)
   | unpin(device: input.Utf8Name, names: input.SomeNames)  // remove a device's pins
@@ -76,6 +80,8 @@ fn run(db: Store, command: Command) -> Text {
     :load(file) => commands.report(db, input.read_reports(file.path()))
     :matches(model) => commands.matches(db, model)
     :plan(device) => commands.plan(db, device)
+    :protect(model, patterns) => commands.protect(db, model, input.parse_names(patterns))
+    :unprotect(model, patterns) => commands.unprotect(db, model, input.parse_names(patterns))
     :pin(device, settings) => commands.pin(db, device, input.parse_settings(settings))
     :unpin(device, names) => commands.unpin(db, device, input.parse_names(names))
     :compact => commands.compact(db)

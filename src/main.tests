@@ -240,17 +240,79 @@ test "pins last until the device moves to another model, and don't come back" {
   })
 }
 
+test "protect and unprotect answer with all of the model's patterns, which may overlap" {
+  with_small_fleet(() => {
+    expect ask("protect px ip 'cal.*' 'a b'") == "px: 3 protected\n  \"a b\"\n  cal.*\n  ip\n"
+    expect ask("unprotect px 'a b' cal.flow 'i*'") == "px: 2 protected\n  cal.*\n  ip\n"
+    expect ask("protect px cal.flow ip") == "px: 3 protected\n  cal.*\n  cal.flow\n  ip\n"
+    expect ask("unprotect px 'cal.*' ip") == "px: 1 protected\n  cal.flow\n"
+    expect ask("unprotect px cal.flow") == "px: 0 protected\n"
+
+    _ = ask("report qx dam")
+    for model in ["qx", "zx"] {
+      expect_error("protect {model} ip", 1, "{model} has no generation")
+      expect_error("unprotect {model} ip", 1, "{model} has no generation")
+    }
+  })
+}
+
+test "what an active generation or a pin requires can't be protected" {
+  with_small_fleet(() => {
+    _ = ask("report px dam")
+    for device in ["well", "dam"] { _ = ask("pin {device} limit=9 level=1") }
+    if each(false, true) { _ = ask("compact") }
+    expect_error("protect px ip '*'", 1, "can't protect mode: px generation 1 sets it")
+    expect_error("protect px ip 'l*'", 1, "can't protect level: it's pinned on dam")
+    _ = ask("retire px 1")
+    expect_error("protect px rpm", 1, "can't protect rpm: px generation 2 sets it")
+
+    // Neither a retired generation nor another model's device stands in the way.
+    _ = ask("retire px 2")
+    for device in ["well", "dam"] { _ = ask("report qx {device}") }
+    _ = ask("pin well limit=9")
+    expect ask("protect px '*'") == "px: 1 protected\n  *\n"
+    _ = ask("compact")
+    expect ask("show px 1") == "px generation 1: retired, 2 settings\n  mode=auto\n  rpm=1\n"
+    expect_error("approve px rpm=1", 1, "rpm is protected for px")
+  })
+}
+
+test "a protected setting can't be approved or pinned, and the refusal uses no number" {
+  with_small_fleet(() => {
+    _ = ask("protect px 'cal.*'")
+    expect_error("approve px rpm=9 cal.flow=1", 1, "cal.flow is protected for px")
+    expect_error("pin well rpm=9 cal.flow=1", 1, "cal.flow is protected for px")
+    expect ask("unpin well cal.flow") == "well: 0 pinned\n"
+    expect ask("approve px calm=1") == "px generation 3 is approved\n"
+    expect ask("approve qx cal.flow=1") == "qx generation 1 is approved\n"
+  })
+}
+
 test "adding what's there, or removing what isn't, writes nothing" {
   with_small_fleet(() => {
     expect ask("pin well rpm=counted") == ask("pin well rpm=counted")
     _ = ask("unpin well absent")
     expect count_writes_containing("counted") == 1
+
+    expect ask("protect px tallied") == ask("protect px tallied")
+    _ = ask("unprotect px absent")
+    expect count_writes_containing("tallied") == 1
   })
 }
 
 test "a malformed list is refused, and nothing is saved" {
   latin = system.decode_file_name([0xb0, 'C'])
   (command, message) = each(
+    ("protect px", "PATTERNS: give at least one (see --help)"),
+    ("protect px a ''", "PATTERNS: can't be empty (see --help)"),
+    ("protect px a a", "a is given twice"),
+    ("protect px a '{latin}'", "PATTERNS: must be UTF-8 (see --help)"),
+    ("protect '{latin}' a", "MODEL: must be UTF-8 (see --help)"),
+    ("unprotect px", "PATTERNS: give at least one (see --help)"),
+    ("unprotect px ip ''", "PATTERNS: can't be empty (see --help)"),
+    ("unprotect px ip ip", "ip is given twice"),
+    ("unprotect px ip '{latin}'", "PATTERNS: must be UTF-8 (see --help)"),
+    ("unprotect '{latin}' ip", "MODEL: must be UTF-8 (see --help)"),
     ("pin well", "SETTINGS: give at least one (see --help)"),
     ("pin well a=1 ''", `expected NAME=VALUE, but got ""`),
     ("pin well a=1 =1", "a setting's name can't be empty"),
@@ -264,6 +326,7 @@ test "a malformed list is refused, and nothing is saved" {
     ("unpin '{latin}' rpm", "DEVICE: must be UTF-8 (see --help)"),
   )
   with_small_fleet(() => {
+    _ = ask("protect px ip")
     _ = ask("pin well rpm=7")
     before = saved_bytes()
     expect_error(command, 2, message)

@@ -1,6 +1,7 @@
 // The lines that the commands print.
 import unicode
 import matching/fleet { Generation, Match }
+import matching/patterns { Patterns }
 import matching/settings { Plan, Settings }
 
 // Returns a name or a value as one word. Anything that could be misread, or could forge a line of a
@@ -38,6 +39,11 @@ pub fn generation_line(model: Str, generation: Generation) -> Text {
 pub fn setting_lines(settings: Settings) -> Text {
   entries = settings.entry_list().sorted_by(entry => entry.key[..])
   entries.map(entry => "  {shown(entry.key)}={shown(entry.value)}\n").join("")
+}
+
+pub fn pattern_lines(model: Str, patterns: Patterns) -> Text {
+  lines = patterns.keys().sorted().map(pattern => "  {shown(pattern)}\n")
+  "{shown(model)}: {patterns.size} protected\n" + lines.join("")
 }
 
 pub fn pin_lines(device: Str, pins: Settings) -> Text {

@@ -2,16 +2,18 @@
 pub module
 
 import idmap { Groups, Id, IdMap, NamedIdMap }
+import ./patterns { Patterns, protects_none }
 import ./settings { Plan, Settings, distance, plan }
 
 pub data Generation { model: Id<Model>, number: Int, settings: Settings, is_retired: Bool = false }
 
 // Generation n is at position n - 1. None is ever removed, so its number can't be given out again.
-pub type Model { name: Text, generations: List<Id<Generation>> = [] }
+pub type Model { name: Text, generations: List<Id<Generation>> = [], patterns: Patterns = Set() }
 
 // Its pins say what it should run, whatever its generation says.
 pub data Device { settings: Settings, pins: Settings = Map() }
 
+const no_patterns: Patterns = Set()
 const no_pins: Settings = Map()
 
 pub data LatestReport { model: read Text, settings: read Settings }
@@ -87,6 +89,16 @@ pub spec fn has_same_reports(before: Fleet, after: Fleet) -> Bool {
   }
 }
 
+pub spec fn has_same_patterns(before: Fleet, after: Fleet) -> Bool {
+  every model: Text { identical(after.patterns(model), before.patterns(model)) }
+}
+
+pub spec fn keeps_other_patterns(before: Fleet, after: Fleet, model: Text) -> Bool {
+  every other: Text {
+    other == model or identical(after.patterns(other), before.patterns(other))
+  }
+}
+
 pub spec fn has_same_pins(before: Fleet, after: Fleet) -> Bool {
   every device: Text { identical(after.pins(device), before.pins(device)) }
 }
@@ -134,12 +146,14 @@ fn Fleet.generation_id(self, model: Text, number: Int) -> Id<Generation>? {
 
 // Adds a generation, and returns its number.
 pub fn Fleet.approve(edit self, model: Text, take settings: Settings) -> Int {
+  require protects_none(@patterns(model), settings)
   claim result == (old self).last_number(model) + 1 and @last_number(model) == result
   claim @generation(model, result) is some(added)
     and identical(added.settings, old settings)
     and not added.is_retired
   claim keeps_other_generations(old self, self, model, result)
   claim has_same_reports(old self, self) and has_same_pins(old self, self)
+  claim has_same_patterns(old self, self)
 
   model_id = @models.find_or_add_by(model, _ => Model { name: model })
   number = @models.at(model_id).generations.size + 1
@@ -157,6 +171,7 @@ pub fn Fleet.retire(edit self, model: Text, number: Int) -> Bool {
 
   claim keeps_other_generations(old self, self, model, number)
   claim has_same_reports(old self, self) and has_same_pins(old self, self)
+  claim has_same_patterns(old self, self)
 
   id = @generation_id(model, number) else return false
   @generations.at(id).is_retired = true
@@ -178,6 +193,7 @@ pub fn Fleet.report(edit self, device: Text, model: Text, take settings: Setting
   }
 
   claim has_same_generations(old self, self) and keeps_other_pins(old self, self, device)
+  claim has_same_patterns(old self, self)
 
   model_id = @models.find_or_add_by(model, _ => Model { name: model })
   id = @devices.find_or_add_by(device, _ => Device { settings: Map() })
@@ -197,15 +213,53 @@ pub fn Fleet.pins(self, device: Text) -> read Settings {
   @devices.at(id).pins
 }
 
-// Replaces all of a device's pins. Returns false, and changes nothing, if it hasn't reported.
+pub fn Fleet.can_pin(self, device: Text, pins: Settings) -> Bool {
+  @latest_report(device) is some(report) and protects_none(@patterns(report.model), pins)
+}
+
+// Replaces all of a device's pins. Returns false, and changes nothing, if it can't have these.
 pub fn Fleet.set_pins(edit self, device: Text, take pins: Settings) -> Bool {
-  claim result == ((old self).latest_report(device) is not none)
+  claim result == (old self).can_pin(device, old pins)
   claim if result { identical(@pins(device), old pins) } else { identical(self, old self) }
   claim keeps_other_pins(old self, self, device)
   claim has_same_generations(old self, self) and has_same_reports(old self, self)
+  claim has_same_patterns(old self, self)
 
-  id = @devices.find(device) else return false
+  if not @can_pin(device, pins) { return false }
+  id = @devices.find(device) else panic("a device that can be pinned has reported")
   @devices.at(id).pins = pins
+  true
+}
+
+pub fn Fleet.patterns(self, model: Text) -> read Patterns {
+  id = @models.find(model) else return no_patterns
+  @models.at(id).patterns
+}
+
+// The model needs a generation, and the patterns mustn't cover anything that's required.
+pub fn Fleet.can_protect(self, model: Text, patterns: Patterns) -> Bool {
+  id = @models.find(model) else return false
+  generations = @models.at(id).generations
+  not generations.is_empty()
+    and generations.all(
+      each_id => @generations.at(each_id).is_retired
+        or protects_none(patterns, @generations.at(each_id).settings)
+    )
+    and @device_models.members_of(id)
+      .all(device => protects_none(patterns, @devices.at(device).pins))
+}
+
+// Replaces all of a model's patterns. Returns false, and changes nothing, if it can't have these.
+pub fn Fleet.set_patterns(edit self, model: Text, take patterns: Patterns) -> Bool {
+  claim result == (old self).can_protect(model, old patterns)
+  claim if result { identical(@patterns(model), old patterns) } else { identical(self, old self) }
+  claim keeps_other_patterns(old self, self, model)
+  claim has_same_generations(old self, self) and has_same_reports(old self, self)
+  claim has_same_pins(old self, self)
+
+  if not @can_protect(model, patterns) { return false }
+  id = @models.find(model) else panic("a model that can be protected has a generation")
+  @models.at(id).patterns = patterns
   true
 }
 

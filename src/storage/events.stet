@@ -3,34 +3,43 @@ pub module
 
 import bytes { Bytes }
 import matching/fleet {
-  Fleet, has_report, has_same_generations, has_same_pins, has_same_reports, keeps_history,
-  keeps_other_generations, keeps_other_pins,
+  Fleet, has_report, has_same_generations, has_same_patterns, has_same_pins, has_same_reports,
+  keeps_history, keeps_other_generations, keeps_other_patterns, keeps_other_pins,
 }
+import matching/patterns { Patterns, protects_none }
 import matching/settings { Settings }
 
 // A command writes at most one event, so a crash keeps all of its work or none. Matches aren't
 // saved: they're worked out from the fleet, so that none can outlive its generation.
-pub type Event = approved(Approval) | retired(Retirement) | reported(List<Report>) | pinned(Pinning)
+pub type Event =
+  | approved(Approval)
+  | retired(Retirement)
+  | reported(List<Report>)
+  | pinned(Pinning)
+  | protected(Protection)
 
 pub data Approval { model: Text, number: Int, settings: Settings }
 pub data Retirement { model: Text, number: Int }
 pub data Report { device: Text, model: Text, settings: Settings }
 
-// This holds the whole list, which takes the place of the old one.
+// Each of these holds the whole list, which takes the place of the old one.
 pub data Pinning { device: Text, pins: Settings }
+pub data Protection { model: Text, patterns: Patterns }
 
 pub Event is Bytes { is_saved = true }
 
 claim every event: Event { bytes.try_decode<Event>(bytes.encode(event)) == event }
 
-// An approval has to take its model's next number, a retirement has to name a generation, and pins
-// need a device.
+// An approval has to take its model's next number, and a retirement has to name a generation. Pins
+// need a device, patterns need a generation, and no event may leave a required setting protected.
 pub fn can_follow(fleet: Fleet, event: Event) -> Bool {
   match event {
     :approved(approval) => approval.number == fleet.last_number(approval.model) + 1
+      and protects_none(fleet.patterns(approval.model), approval.settings)
     :retired(retirement) => fleet.generation(retirement.model, retirement.number) is not none
     :reported(_) => true
-    :pinned(pinning) => fleet.latest_report(pinning.device) is not none
+    :pinned(pinning) => fleet.can_pin(pinning.device, pinning.pins)
+    :protected(protection) => fleet.can_protect(protection.model, protection.patterns)
   }
 }
 
@@ -44,6 +53,7 @@ pub spec fn leads_to(before: Fleet, event: Event, after: Fleet) -> Bool {
       and keeps_other_generations(before, after, model, number)
       and has_same_reports(before, after)
       and has_same_pins(before, after)
+      and has_same_patterns(before, after)
     :retired(Retirement { model, number }) => before.generation(model, number) is some(was)
       and after.generation(model, number) is some(now)
       and identical(now.settings, was.settings)
@@ -51,13 +61,21 @@ pub spec fn leads_to(before: Fleet, event: Event, after: Fleet) -> Bool {
       and keeps_other_generations(before, after, model, number)
       and has_same_reports(before, after)
       and has_same_pins(before, after)
+      and has_same_patterns(before, after)
     :reported(reports) => records_reports(before, reports, after)
       and drops_moved_pins(before, reports, after)
       and has_same_generations(before, after)
+      and has_same_patterns(before, after)
     :pinned(Pinning { device, pins }) => identical(after.pins(device), pins)
       and keeps_other_pins(before, after, device)
       and has_same_generations(before, after)
       and has_same_reports(before, after)
+      and has_same_patterns(before, after)
+    :protected(Protection { model, patterns }) => identical(after.patterns(model), patterns)
+      and keeps_other_patterns(before, after, model)
+      and has_same_generations(before, after)
+      and has_same_reports(before, after)
+      and has_same_pins(before, after)
   }
 }
 
@@ -93,11 +111,13 @@ pub fn apply(edit fleet: Fleet, take event: Event) -> Bool {
   match take event {
     :approved(approval) => {
       if approval.number != fleet.last_number(approval.model) + 1 { return false }
+      if not protects_none(fleet.patterns(approval.model), approval.settings) { return false }
       _ = fleet.approve(approval.model, approval.settings)
     }
     :retired(retirement) => return fleet.retire(retirement.model, retirement.number)
     :reported(reports) => record_reports(edit fleet, reports)
     :pinned(pinning) => return fleet.set_pins(pinning.device, pinning.pins)
+    :protected(protection) => return fleet.set_patterns(protection.model, protection.patterns)
   }
 
   true
@@ -105,7 +125,7 @@ pub fn apply(edit fleet: Fleet, take event: Event) -> Bool {
 
 fn record_reports(edit fleet: Fleet, take reports: List<Report>) {
   claim records_reports(old fleet, reports, fleet) and has_same_generations(old fleet, fleet)
-  claim drops_moved_pins(old fleet, reports, fleet)
+  claim drops_moved_pins(old fleet, reports, fleet) and has_same_patterns(old fleet, fleet)
 
   for report in take reports { fleet.report(report.device, report.model, report.settings) }
 }

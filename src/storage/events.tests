@@ -10,3 +10,21 @@ test "a log that repeats a number, skips one or retires an unknown one is refuse
   expect not replay(edit fleet, "not an event")
   expect fleet.last_number("px") == 1
 }
+
+test "a log that would leave a required setting protected is refused" {
+  var fleet = Fleet.new()
+  ip: Settings = Map.of_pairs([("ip", "1")])
+  _ = fleet.approve("px", Map.of_pairs([("rpm", "1")]))
+  fleet.report("well", "px", Map())
+  expect fleet.set_pins("well", Map.of_pairs([("mode", "off")]))
+  expect fleet.set_patterns("px", Set.of(["ip"]))
+  expect not apply(
+    edit fleet,
+    each(
+      :approved(Approval { model: "px", number: 2, settings: ip }),
+      :pinned(Pinning { device: "well", pins: ip }),
+      :protected(Protection { model: "px", patterns: Set.of(["r*"]) }),
+      :protected(Protection { model: "px", patterns: Set.of(["mode"]) }),
+    ),
+  )
+}

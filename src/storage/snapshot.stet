@@ -2,7 +2,7 @@
 part proofs/snapshot
 
 import matching/fleet { Fleet, is_empty }
-import ./events { Approval, Event, Pinning, Report, Retirement, can_follow, leads_to }
+import ./events { Approval, Event, Pinning, Protection, Report, Retirement, can_follow, leads_to }
 
 // The events that have been put so far. Only the proof keeps them.
 type Written = ProofOnly<List<Event>>
@@ -35,6 +35,12 @@ internal fn write(fleet: Fleet, put: fn(Event)) -> Written {
         proof retirement_advances(fleet, approved, Retirement { model, number })
         emit(edit written, :retired(Retirement { model, number }), put)
       }
+    }
+
+    // These come after the generations, since a retired one may have settings that they cover.
+    patterns = fleet.patterns(model)
+    if not patterns.is_empty() {
+      emit(edit written, :protected(Protection { model, patterns }), put)
     }
 
     devices = fleet.device_names(model)
@@ -96,10 +102,14 @@ spec fn builds(written: [Event], now: Fleet) -> Bool {
 }
 
 spec fn is_same_fleet(fleet: Fleet, other: Fleet) -> Bool {
-  every model: Text { has_all_generations(fleet, other, model) } and every device: Text {
-    identical(other.latest_report(device), fleet.latest_report(device))
-      and identical(other.pins(device), fleet.pins(device))
+  every model: Text {
+    has_all_generations(fleet, other, model)
+      and identical(other.patterns(model), fleet.patterns(model))
   }
+    and every device: Text {
+      identical(other.latest_report(device), fleet.latest_report(device))
+        and identical(other.pins(device), fleet.pins(device))
+    }
 }
 
 spec fn has_all_generations(fleet: Fleet, other: Fleet, model: Text) -> Bool {

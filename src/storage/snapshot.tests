@@ -1,4 +1,5 @@
 import bytes
+import matching/patterns { protects_none }
 import matching/settings { Settings }
 import ./events { replay }
 
@@ -9,15 +10,21 @@ type Action =
   | retire(Name, u8)
   | report(Name, Name, Settings)
   | pin(Name, Settings)
+  | protect(Name, Set<Text>)
 
-test "a snapshot rebuilds every model, generation, report and pin" (actions: List<Action>) {
+test "a snapshot rebuilds every model, generation, report, pin and pattern" (
+  actions: List<Action>,
+) {
   var fleet = Fleet.new(), rebuilt = Fleet.new()
   for action in actions {
     match action {
-      :approve(model, settings) => _ = fleet.approve(model.name, settings)
+      :approve(model, settings) => if protects_none(fleet.patterns(model.name), settings) {
+        _ = fleet.approve(model.name, settings)
+      }
       :retire(model, number) => _ = fleet.retire(model.name, number % 4)
       :report(device, model, settings) => fleet.report(device.name, model.name, settings)
       :pin(device, pins) => _ = fleet.set_pins(device.name, pins)
+      :protect(model, patterns) => _ = fleet.set_patterns(model.name, patterns)
     }
   }
 
@@ -29,6 +36,7 @@ test "a snapshot rebuilds every model, generation, report and pin" (actions: Lis
     expect rebuilt.nearest(name) == fleet.nearest(name)
     expect rebuilt.latest_report(name) == fleet.latest_report(name)
     expect rebuilt.pins(name) == fleet.pins(name)
+    expect rebuilt.patterns(name) == fleet.patterns(name)
     expect rebuilt.last_number(name) == fleet.last_number(name)
     for number in 1..=fleet.last_number(name) {
       expect fleet.generation(name, number) is some(was)
