@@ -256,6 +256,51 @@ test "protect and unprotect answer with all of the model's patterns, which may o
   })
 }
 
+test "a protected setting doesn't count until it's unprotected, and only for its own model" {
+  with_small_fleet(() => {
+    _ = ask("protect px ip")
+    _ = ask("approve qx rpm=1")
+    expect ask("report qx dam rpm=1 ip=2") == "dam: qx generation 1, distance 1\n"
+    expect ask("report px well rpm=1 mode=auto ip=7") == "well: px generation 1, distance 0\n"
+    expect ask("plan well") == "well: px generation 1, distance 0\n"
+    if each(false, true) { _ = ask("compact") }
+    _ = ask("unprotect px ip")
+    expect ask("plan well") == "well: px generation 1, distance 1\n  remove ip (now 7)\n"
+  })
+}
+
+const well_7: Text = `{"device": "well-7", "model": "PX", "settings": {"rpm": "1400", "mode": "manual", "ip": "10.0.0.7", "cal.flow": "1.02", "calm": "on"}}`
+const well_7_moved: Text = `{"device": "well-7", "model": "QX", "settings": {"rpm": "1200"}}`
+const dam_2: Text = `{"device": "dam-2", "model": "PX", "settings": {"rpm": "1400", "mode": "auto", "ip": "10.0.0.2", "cal.flow": "0.98", "cal.level": "-3"}}`
+
+test "a site keeps its own address, calibration and speed" {
+  with_store(() => {
+    expect ask("approve PX rpm=1400 mode=auto") == "PX generation 1 is approved\n"
+    expect run_command("db load -", input: "{well_7}\n{dam_2}\n") == CommandResult {
+      stdout: "well-7: PX generation 1, distance 4\ndam-2: PX generation 1, distance 3\n",
+    }
+
+    expect ask("protect PX ip 'cal.*'") == "PX: 2 protected\n  cal.*\n  ip\n"
+    expect ask("pin well-7 rpm=1200") == "well-7: 1 pinned\n  rpm=1200\n"
+    expect ask("plan well-7") == """
+      well-7: PX generation 1, distance 3, 1 pinned
+        remove calm (now on)
+        set mode=auto (now manual)
+        set rpm=1200 (now 1400) [pinned]
+
+      """
+    expect_error("approve PX rpm=1500 cal.flow=1", 1, "cal.flow is protected for PX")
+    expect run_command("db load -", input: "{well_7_moved}\n{dam_2}\n") == CommandResult {
+      stdout: """
+        well-7: model changed from PX to QX, 1 unpinned
+        well-7: QX has no active generation
+        dam-2: PX generation 1, distance 0
+
+        """,
+    }
+  })
+}
+
 test "what an active generation or a pin requires can't be protected" {
   with_small_fleet(() => {
     _ = ask("report px dam")

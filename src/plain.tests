@@ -14,7 +14,19 @@ pub table Site | text: Str   | shown: Str {
   well         | "well"      | "well"
 }
 
-const setting_names: List<Text> = ["Z", "a", "b"]
+const setting_names: List<Text> = ["Z", "a", "ab"]
+
+// Each pattern is listed with the names that it covers.
+pub table Pattern | text: Str | covers: Choice {
+  everything      | "*"       | [true, true, true]
+  inner_star      | "*b"      | [false, false, false]
+  z               | "Z"       | [true, false, false]
+  a               | "a"       | [false, true, false]
+  from_a          | "a*"      | [false, true, true]
+  from_ab         | "ab*"     | [false, false, true]
+}
+
+pub type Patterns = List<Pattern> where it.size <= 2
 
 pub type Value = unset | low | high
 pub type Config = [Value; 3]
@@ -29,6 +41,8 @@ pub type Request =
   | retire(Pump, Small)
   | report(Reading)
   | load(Readings)
+  | protect(Pump, Patterns)
+  | unprotect(Pump, Patterns)
   | pin(Site, Config)
   | unpin(Site, Choice)
   | compact
@@ -58,7 +72,9 @@ fn chosen(words: [Text], choice: [Bool]) -> List<Text> {
   picked
 }
 
-fn as_words(words: [Text]) -> Text { words.reversed().map(word => " '{word}'").join("") }
+fn as_words(words: [Text]) -> Text { words.map(word => " '{word}'").join("") }
+
+fn texts(patterns: [Pattern]) -> List<Text> { patterns.map(pattern => "{pattern.text}") }
 
 fn as_json(reading: Reading) -> Text {
   settings =
@@ -74,6 +90,8 @@ pub fn Request.arguments(self) -> Text {
     :report(Reading { site, pump, config }) =>
       "report {pump.text} '{site.text}'{as_arguments(config)}"
     :load(_) => "load -"
+    :protect(pump, patterns) => "protect {pump.text}{as_words(texts(patterns))}"
+    :unprotect(pump, patterns) => "unprotect {pump.text}{as_words(texts(patterns))}"
     :pin(site, config) => "pin '{site.text}'{as_arguments(config)}"
     :unpin(site, choice) => "unpin '{site.text}'{as_words(chosen(setting_names, choice))}"
     :compact => "compact"
@@ -102,6 +120,7 @@ pub type PlainStore {
   baselines: List<Baseline> = [],
   readings: Map<Site, Reading> = Map(),
   pins: [Config; 3] = [blank; 3],
+  protected: Set<(Pump, Pattern)> = Set(),
 }
 
 pub fn PlainStore.new() -> PlainStore { PlainStore {} }
@@ -127,6 +146,8 @@ pub fn PlainStore.run(edit self, request: Request) -> CommandResult {
     }
     :report(reading) => @load([reading])
     :load(readings) => @load(readings)
+    :protect(pump, patterns) => @change_patterns(pump, patterns, is_adding: true)
+    :unprotect(pump, patterns) => @change_patterns(pump, patterns, is_adding: false)
     :pin(site, config) => @pin(site, config)
     :unpin(site, choice) => @unpin(site, choice)
     :compact => printed("the store is compacted\n")
@@ -136,6 +157,10 @@ pub fn PlainStore.run(edit self, request: Request) -> CommandResult {
 fn PlainStore.approve(edit self, pump: Pump, config: Config) -> CommandResult {
   if config.all(value => value == :unset) {
     return refused("a generation needs at least one setting")
+  }
+
+  if clash(@patterns_of(pump), config) is some(name) {
+    return refused("{name} is protected for {pump.text}")
   }
 
   newest = @baselines.last_where(baseline => baseline.pump == pump)
@@ -169,9 +194,74 @@ fn PlainStore.load(edit self, readings: [Reading]) -> CommandResult {
   printed(moves + readings.map(reading => @match_line(reading)).join(""))
 }
 
+fn PlainStore.change_patterns(
+  edit self,
+  pump: Pump,
+  patterns: [Pattern],
+  is_adding: Bool,
+) -> CommandResult {
+  if patterns.is_empty() { return missing("PATTERNS") }
+  if patterns is [first, second] and first == second {
+    return refused("{first.text} is given twice", exit_code: 2)
+  }
+
+  if @count(pump) == 0 { return refused("{pump.text} has no generation") }
+  if is_adding and @obstacle(pump, patterns) is some(reason) {
+    return refused("can't protect {reason}")
+  }
+
+  for pattern in patterns {
+    if is_adding {
+      @protected.add((pump, pattern))
+    } else {
+      @protected.swap_remove((pump, pattern))
+    }
+  }
+
+  printed(@pattern_list(pump))
+}
+
+fn PlainStore.obstacle(self, pump: Pump, patterns: [Pattern]) -> Text? {
+  for baseline in @baselines {
+    if baseline.pump != pump or baseline.is_retired { continue }
+    if clash(patterns, baseline.config) is some(name) {
+      return "{name}: {pump.text} generation {baseline.number} sets it"
+    }
+  }
+
+  for reading in @readings_of(pump) {
+    if clash(patterns, @pins[Int(reading.site)]) is some(name) {
+      return "{name}: it's pinned on {reading.site.shown}"
+    }
+  }
+
+  none
+}
+
+fn clash(patterns: [Pattern], config: Config) -> Text? {
+  for i, name in setting_names {
+    if config[i] != :unset and patterns.any(pattern => pattern.covers[i]) { return name }
+  }
+
+  none
+}
+
+fn PlainStore.patterns_of(self, pump: Pump) -> List<Pattern> {
+  Pattern.all.filter(pattern => @protected.has((pump, pattern)))
+}
+
+fn PlainStore.pattern_list(self, pump: Pump) -> Text {
+  lines = @patterns_of(pump).map(pattern => "  {pattern.text}\n")
+  "{pump.text}: {lines.size} protected\n" + lines.join("")
+}
+
 fn PlainStore.pin(edit self, site: Site, config: Config) -> CommandResult {
   if config == blank { return missing("SETTINGS") }
-  if not @readings.has(site) { return refused("{site.shown} hasn't reported") }
+  reading = @readings.get(site) else return refused("{site.shown} hasn't reported")
+  if clash(@patterns_of(reading.pump), config) is some(name) {
+    return refused("{name} is protected for {reading.pump.text}")
+  }
+
   for i, value in config {
     if value != :unset { @pins[Int(site)][i] = value }
   }
@@ -273,6 +363,7 @@ fn listed(config: Config) -> Text {
 fn PlainStore.steps(self, reading: Reading, baseline: Baseline) -> List<Text> {
   var lines = List<Text>()
   for i, name in setting_names {
+    if @patterns_of(reading.pump).any(pattern => pattern.covers[i]) { continue }
     running = reading.config[i]
     pin = @pins[Int(reading.site)][i]
     wanted = if pin == :unset { baseline.config[i] } else { pin }

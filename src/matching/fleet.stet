@@ -2,8 +2,8 @@
 pub module
 
 import idmap { Groups, Id, IdMap, NamedIdMap }
-import ./patterns { Patterns, protects_none }
-import ./settings { Plan, Settings, distance, plan }
+import ./patterns { Patterns, is_protected, protects_none }
+import ./settings { Plan, Settings, distance, overlaid, plan }
 
 pub data Generation { model: Id<Model>, number: Int, settings: Settings, is_retired: Bool = false }
 
@@ -263,6 +263,14 @@ pub fn Fleet.set_patterns(edit self, model: Text, take patterns: Patterns) -> Bo
   true
 }
 
+// Returns what's laid over each generation for this device: its pins, and its protected settings at
+// the values that it runs. Those then never differ, and the patterns are only tried once a device.
+pub fn Fleet.overrides(self, device: Text) -> Settings {
+  report = @latest_report(device) else return Map()
+  patterns = @patterns(report.model)
+  overlaid(report.settings.filter((name, _) => is_protected(patterns, name)), @pins(device))
+}
+
 // Returns none if the device hasn't reported, or if its model has no active generation.
 pub fn Fleet.nearest(self, device: Text) -> Match? {
   // The match is an active generation of the device's own model, at the distance that it states.
@@ -270,7 +278,7 @@ pub fn Fleet.nearest(self, device: Text) -> Match? {
     @latest_report(device) is some(report)
       and @generation(report.model, found.number) is some(chosen)
       and not chosen.is_retired
-      and found.distance == distance(report.settings, chosen.settings, @pins(device))
+      and found.distance == distance(report.settings, chosen.settings, @overrides(device))
   }
 
   // If there's any active generation, there's a match that's closer, or as close and no older.
@@ -279,19 +287,23 @@ pub fn Fleet.nearest(self, device: Text) -> Match? {
         and @generation(report.model, number) is some(rival)
         and not rival.is_retired {
       result is some(found)
-        and found.distance <= distance(report.settings, rival.settings, @pins(device))
-        and (found.distance < distance(report.settings, rival.settings, @pins(device))
+        and found.distance <= distance(report.settings, rival.settings, @overrides(device))
+        and (found.distance < distance(report.settings, rival.settings, @overrides(device))
           or found.number >= number)
     }
   }
 
   report = try @latest_report(device)
-  pins = @pins(device)
+  overrides = @overrides(device)
   var best: Match? = none
   for number in 1..@last_number(report.model) + 1 {
     generation = @generation(report.model, number) else panic("numbers have no gaps")
     if generation.is_retired { continue }
-    candidate = Match { number, distance: distance(report.settings, generation.settings, pins) }
+    candidate = Match {
+      number,
+      distance: distance(report.settings, generation.settings, overrides),
+    }
+
     if best is some(found) and found.distance < candidate.distance { continue }
     best = candidate
   }
@@ -306,14 +318,14 @@ pub fn Fleet.plan_for(self, device: Text) -> Plan? {
     @nearest(device) is some(found)
       and @latest_report(device) is some(report)
       and @generation(report.model, found.number) is some(target)
-      and steps == plan(report.settings, target.settings, @pins(device))
+      and steps == plan(report.settings, target.settings, @overrides(device))
       and steps.size == found.distance
   }
 
   found = try @nearest(device)
   report = @latest_report(device) else panic("a matched device has reported")
   target = @generation(report.model, found.number) else panic("a match's generation exists")
-  plan(report.settings, target.settings, @pins(device))
+  plan(report.settings, target.settings, @overrides(device))
 }
 
 // Returns whether the model has a generation or a device. One that had only devices, which have all
