@@ -170,6 +170,21 @@ pub fn unpin(db: Store, device: Text, names: Set<Text>) -> Text {
   output.pin_lines(device, fleet.pins(device))
 }
 
+pub fn exceptions(db: Store, only_model: Text?) -> Text {
+  fleet = store.load(db)
+  var lines = ""
+  for model in chosen_models(fleet, only_model) {
+    patterns = fleet.patterns(model)
+    if not patterns.is_empty() { lines.add(output.pattern_lines(model, patterns)) }
+    for device in fleet.device_names(model) {
+      pins = fleet.pins(device)
+      if not pins.is_empty() { lines.add(output.pin_lines(device, pins)) }
+    }
+  }
+
+  lines
+}
+
 pub fn compact(db: Store) -> Text {
   store.compact(db)
   "the store is compacted\n"

@@ -50,6 +50,7 @@ type Command =
   // say what one device should run, given as NAME=VALUE...
   | pin(device: input.Utf8Name, settings: input.SomeSettings)
   | unpin(device: input.Utf8Name, names: input.SomeNames)  // remove a device's pins
+  | exceptions(model: input.Name?)  // list the protected settings and the pins
   | compact  // drop replaced reports from the log now, which otherwise happens as it grows
 
 Options is cli.Cli { store as "STORE", command as "COMMAND" }
@@ -65,7 +66,13 @@ fn run(db: Store, command: Command) -> Text {
     wal.open_existing never called or wal.wait_synced returned true
   }
 
-  claim if command is :init | :show(_, _) | :generations(_) | :matches(_) | :plan(_) | :compact {
+  claim if command is :init
+      | :show(_, _)
+      | :generations(_)
+      | :matches(_)
+      | :plan(_)
+      | :exceptions(_)
+      | :compact {
     wal.write never called
   }
 
@@ -84,6 +91,7 @@ fn run(db: Store, command: Command) -> Text {
     :unprotect(model, patterns) => commands.unprotect(db, model, input.parse_names(patterns))
     :pin(device, settings) => commands.pin(db, device, input.parse_settings(settings))
     :unpin(device, names) => commands.unpin(db, device, input.parse_names(names))
+    :exceptions(model) => commands.exceptions(db, model)
     :compact => commands.compact(db)
   }
 }

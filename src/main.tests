@@ -333,6 +333,28 @@ test "a protected setting can't be approved or pinned, and the refusal uses no n
   })
 }
 
+test "exceptions lists each model's patterns and then its devices' pins, unless they're empty" {
+  with_small_fleet(() => {
+    expect ask("exceptions") == "" and ask("exceptions px") == ""
+    for report in ["px 'north dam'", "px tank", "Qx weir"] { _ = ask("report {report}") }
+    for device in ["well", "weir", "'north dam'"] { _ = ask("pin {device} rpm=7") }
+    _ = ask("protect px ip")
+    expect ask("exceptions Qx") == "weir: 1 pinned\n  rpm=7\n"
+    expect ask("exceptions") == """
+      weir: 1 pinned
+        rpm=7
+      px: 1 protected
+        ip
+      "north dam": 1 pinned
+        rpm=7
+      well: 1 pinned
+        rpm=7
+
+      """
+    expect_error("exceptions zx", 1, "there's no model zx")
+  })
+}
+
 test "adding what's there, or removing what isn't, writes nothing" {
   with_small_fleet(() => {
     expect ask("pin well rpm=counted") == ask("pin well rpm=counted")
@@ -819,6 +841,26 @@ test "any series of commands agrees with a plain version, though the log keeps b
 ) {
   set_time_limit(120s)
   scenarios.run(() => run_command_line(1), autostart: false, () => check_against_plain(moves))
+}
+
+// From an empty store, most patterns and pins are refused for want of a generation or a device.
+const settled_fleet: List<Move> = [
+  :run(:approve(:px, [:low, :unset, :unset])),
+  :run(:approve(:qx, [:unset, :high, :unset])),
+  :run(:load([
+    Reading { site: :dam, pump: :px, config: [:high, :high, :high] },
+    Reading { site: :weir, pump: :px, config: [:low, :unset, :low] },
+    Reading { site: :well, pump: :qx, config: [:low, :low, :low] },
+  ])),
+  :run(:protect(:px, [:from_ab])),
+  :run(:pin(:dam, [:high, :low, :unset])),
+]
+
+test "any series of commands on a fleet with exceptions agrees with a plain version" (
+  moves: Moves,
+) {
+  set_time_limit(120s)
+  scenarios.run(main, autostart: false, () => check_against_plain(settled_fleet + moves))
 }
 
 // Random series seldom have many generations, or a load that mixes new, moved and settled devices.

@@ -47,7 +47,12 @@ pub type Request =
   | unpin(Site, Choice)
   | compact
 
-pub type Question = generations(Pump?) | show(Pump, Int) | matches(Pump?) | plan(Site)
+pub type Question =
+  | generations(Pump?)
+  | show(Pump, Int)
+  | matches(Pump?)
+  | plan(Site)
+  | exceptions(Pump?)
 
 // Settings are given backwards, so that the program has to sort them.
 fn given_settings(config: Config) -> List<(Text, Value)> {
@@ -109,6 +114,7 @@ pub fn Question.arguments(self) -> Text {
     :show(pump, number) => "show {pump.text} {number}"
     :matches(pump) => "matches {pump?.text else ""}"
     :plan(site) => "plan '{site.text}'"
+    :exceptions(pump) => "exceptions {pump?.text else ""}"
   }
 }
 
@@ -291,9 +297,9 @@ fn PlainStore.line_end(self, site: Site, word: Str) -> Text {
 
 // Every way of looking at the store, including at the first generation that a model doesn't have.
 pub fn PlainStore.questions(self) -> List<Question> {
-  var questions: List<Question> = [:generations(none), :matches(none)]
+  var questions: List<Question> = [:generations(none), :matches(none), :exceptions(none)]
   for pump in Pump.all {
-    questions.append([:generations(pump), :matches(pump)])
+    questions.append([:generations(pump), :matches(pump), :exceptions(pump)])
     for number in 1..=@count(pump) + 1 { questions.push(:show(pump, number)) }
   }
 
@@ -315,6 +321,11 @@ pub fn PlainStore.answer(self, question: Question) -> CommandResult {
       best = @nearest(reading) else return refused("{reading.pump.text} has no active generation")
       printed(@match_line(reading) + @steps(reading, best).join(""))
     }
+    :exceptions(only) => @list(only, pump => {
+      pinned = @readings_of(pump).filter(reading => @pin_count(reading.site) > 0)
+      own = if @patterns_of(pump).is_empty() { "" } else { @pattern_list(pump) }
+      [own + pinned.map(reading => @pin_list(reading.site)).join("")]
+    })
   }
 }
 
