@@ -401,9 +401,9 @@ test "a malformed list is refused, and nothing is saved" {
   })
 }
 
-const views: List<Text> = ["db generations", "db matches", "db plan well"]
+const views: List<Text> = ["db generations", "db matches", "db plan well", "db exceptions"]
 
-// Every command that writes, and one that reads.
+// Commands that write, and one that reads. `exception_changes` has the others that write.
 table Action    | arguments: Str {
   approve       | "db approve px rpm=3 mode=auto"
   approve_other | "db approve px rpm=4 mode=auto"
@@ -797,6 +797,57 @@ test "whatever fails, a command says truly whether it saved" {
 test "whatever fails, a command that compacts the log says truly whether it saved" {
   set_time_limit(120s)
   with_compaction_near(() => check_says_what_happened("db {growing[each(0..growing.size)]}"))
+}
+
+fn with_exceptions(scene: fn()) {
+  with_small_fleet(() => {
+    _ = ask("protect px ip 'cal.*'")
+    _ = ask("pin well rpm=7 limit=9")
+    scene()
+  })
+}
+
+const exception_changes: List<Text> = [
+  "db protect px gateway 'net.*'",
+  "db unprotect px ip 'cal.*'",
+  "db pin well rpm=8 level=1",
+  "db unpin well rpm limit",
+  "db report qx well",
+]
+
+test "whatever fails, patterns and pins change whole or not at all" {
+  set_time_limit(120s)
+  command = exception_changes[each(0..exception_changes.size)]
+  with_exceptions(() => check_all_or_nothing(command, reads: views))
+}
+
+test "whatever fails, patterns and pins that were confirmed survive a power cut" {
+  set_time_limit(120s)
+  command = exception_changes[each(0..exception_changes.size)]
+  with_exceptions(() => check_says_what_happened(command))
+}
+
+test "whatever fails during a compaction, patterns and pins survive" {
+  set_time_limit(120s)
+  with_exceptions(() => {
+    before = all_views()
+    simulate(() => { _ = run_command("db compact") })
+    power_loss()
+    expect all_views() == before
+  })
+}
+
+test "two commands at once never both win a clash, or lose each other's change" {
+  set_time_limit(120s)
+  (first, second) = each(
+    ("protect px level", "approve px level=1"),
+    ("protect px level", "pin well level=1"),
+    ("protect px level", "unprotect px ip"),
+    ("pin well level=1", "unpin well rpm"),
+    ("pin well level=1", "report qx well"),
+    ("pin well level=1", "compact"),
+  )
+  with_exceptions(() => check_concurrent("db {first}", "db {second}", reads: views))
 }
 
 type Move = run(plain.Request) | power_cut

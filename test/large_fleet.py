@@ -1,5 +1,6 @@
 #!/usr/bin/env python3
-"""Loads a large fleet into the built program several times, and checks its matches."""
+"""Loads a large fleet into the built program several times, and checks its matches, with and
+without protected settings and pins."""
 import json
 import os
 import random
@@ -25,6 +26,17 @@ def drifted(settings):
 
 def distance(running, wanted):
     return len({name for name, _ in running.items() ^ wanted.items()})
+
+
+def check_matches(pins):
+    matches = dict(line.split(": ") for line in ask("matches").splitlines())
+    assert len(matches) == DEVICES
+    for report in reports[::7]:
+        pinned = pins.get(report["device"], {})
+        active = [item for item in history[report["model"]].items() if item[0] % 5 != 0]
+        best, newest = min((distance(report["settings"], wanted | pinned), -number) for number, wanted in active)
+        end = f", {len(pinned)} pinned" if pinned else ""
+        assert matches[report["device"]] == f"{report['model']} generation {-newest}, distance {best}{end}"
 
 
 def store_size():
@@ -56,14 +68,22 @@ for _ in range(LOADS - 1):
     ask("load", "reports.jsonl")
 assert store_size() < 4 * one_load, "the log wasn't compacted as it grew"
 
-matches = dict(line.split(": ") for line in ask("matches").splitlines())
-assert len(matches) == DEVICES
-for report in reports[::7]:
-    active = [item for item in history[report["model"]].items() if item[0] % 5 != 0]
-    best, newest = min((distance(report["settings"], wanted), -number) for number, wanted in active)
-    assert matches[report["device"]] == f"{report['model']} generation {-newest}, distance {best}"
+check_matches(pins={})
 
-views = [["generations"], ["matches"], ["show", "model1", "5"], ["plan", "pump7"]]
+# Each device now reports twenty settings of its own, and a few have pins.
+patterns = [f"site{n}" for n in range(10)] + [f"cal{n}.*" for n in range(10)]
+own = {pattern.replace("*", "flow"): "1" for pattern in patterns}
+with open("reports.jsonl", "w") as file:
+    file.writelines(json.dumps({**report, "settings": report["settings"] | own}) + "\n" for report in reports)
+pins = {report["device"]: {"revision": "3", "limit": "9"} for report in reports[:35:7]}
+for model in history:
+    ask("protect", model, *patterns)
+for device, pinned in pins.items():
+    ask("pin", device, *(f"{name}={value}" for name, value in pinned.items()))
+ask("load", "reports.jsonl")
+check_matches(pins)
+
+views = [["generations"], ["exceptions"], ["matches"], ["show", "model1", "5"], ["plan", "pump7"]]
 before = [ask(*view) for view in views]
 ask("compact")
 assert [ask(*view) for view in views] == before, "a compaction changed an answer"
