@@ -52,6 +52,12 @@ pub fn plan(running: Settings, baseline: Settings, overrides: Settings) -> Plan 
 // Returns how many settings differ. It builds no plan and copies no settings, since matching calls
 // it for every generation.
 pub fn distance(running: Settings, baseline: Settings, overrides: Settings) -> Int {
+  // Most devices have no overrides, and this spares them a lookup for each setting that differs.
+  if overrides.is_empty() {
+    return baseline.count((name, value) => running.get(name) != value)
+      + running.count((name, _) => not baseline.has(name))
+  }
+
   off_override = overrides.count((name, value) => running.get(name) != value)
   off_baseline =
     baseline.count((name, value) => running.get(name) != value and not overrides.has(name))
