@@ -126,6 +126,10 @@ pub fn plan(db: Store, device: Text) -> Text {
 }
 
 pub fn protect(db: Store, model: Text, added: Patterns) -> Text {
+  claim if succeeds {
+    last store.change returned saved and saved.patterns(model).has_all(added)
+  }
+
   fleet = store.change(db, before => {
     check_has_generation(before, model)
     check_not_required(before, model, added)
@@ -138,6 +142,10 @@ pub fn protect(db: Store, model: Text, added: Patterns) -> Text {
 }
 
 pub fn unprotect(db: Store, model: Text, removed: Patterns) -> Text {
+  claim if succeeds {
+    last store.change returned saved and not saved.patterns(model).has_any(removed)
+  }
+
   fleet = store.change(db, before => {
     check_has_generation(before, model)
     patterns = before.patterns(model).difference(removed)
@@ -149,6 +157,11 @@ pub fn unprotect(db: Store, model: Text, removed: Patterns) -> Text {
 }
 
 pub fn pin(db: Store, device: Text, added: Settings) -> Text {
+  claim if succeeds {
+    last store.change returned saved
+      and every name, value in added { saved.pins(device).get(name) == value }
+  }
+
   fleet = store.change(db, before => {
     check_unprotected(before, find_report(before, device).model, added)
     pins = overlaid(before.pins(device), added)
@@ -160,6 +173,10 @@ pub fn pin(db: Store, device: Text, added: Settings) -> Text {
 }
 
 pub fn unpin(db: Store, device: Text, names: Set<Text>) -> Text {
+  claim if succeeds {
+    last store.change returned saved and every name in names { not saved.pins(device).has(name) }
+  }
+
   fleet = store.change(db, before => {
     _ = find_report(before, device)
     pins = before.pins(device).filter((name, _) => not names.has(name))

@@ -2,8 +2,8 @@
 pub module
 
 import idmap { Groups, Id, IdMap, NamedIdMap }
-import ./patterns { Patterns, is_protected, protects_none }
-import ./settings { Plan, Settings, distance, overlaid, plan }
+import ./patterns { Patterns, is_protected, overrides, protects_none }
+import ./settings { Plan, Settings, after_plan, distance, plan }
 
 pub data Generation { model: Id<Model>, number: Int, settings: Settings, is_retired: Bool = false }
 
@@ -44,6 +44,29 @@ pub type Fleet {
           and generation.model == id
           and generation.number == position + 1
       }
+    }
+  }
+  // Nothing that an active generation or a pin requires is protected, so drift is never hidden.
+  claim every id: Id<Model> {
+    if @models.get(id) is some(model) {
+      every position in 0..model.generations.size {
+        if @generations.get(model.generations[position]) is some(generation) {
+          generation.is_retired or protects_none(model.patterns, generation.settings)
+        }
+      }
+    }
+  }
+  claim every id: Id<Device> {
+    if @devices.get(id) is some(device)
+        and @device_models.owner_of(id) is some(owner)
+        and @models.get(owner) is some(model) {
+      protects_none(model.patterns, device.pins)
+    }
+  }
+  // Only a model with a generation has patterns, so they're never lost with its last device.
+  claim every id: Id<Model> {
+    if @models.get(id) is some(model) {
+      model.patterns.is_empty() or not model.generations.is_empty()
     }
   }
   claim every method { keeps_history(old self, self) }
@@ -115,9 +138,35 @@ pub spec fn has_report(fleet: Fleet, device: Text, model: Text, settings: Settin
     and identical(report.settings, settings)
 }
 
+pub spec fn spares_generations(fleet: Fleet, model: Text, patterns: Patterns) -> Bool {
+  every number: Int {
+    if fleet.generation(model, number) is some(generation) {
+      generation.is_retired or protects_none(patterns, generation.settings)
+    }
+  }
+}
+
+pub spec fn spares_pins(fleet: Fleet, model: Text, patterns: Patterns) -> Bool {
+  every device: Text {
+    if fleet.latest_report(device) is some(report) and report.model == model {
+      protects_none(patterns, fleet.pins(device))
+    }
+  }
+}
+
+// What the fleet's own claims say about patterns, in terms that other modules can use.
+pub proof fn hides_no_drift(fleet: Fleet, model: Text) {
+  claim spares_generations(fleet, model, fleet.patterns(model))
+  claim spares_pins(fleet, model, fleet.patterns(model))
+  claim fleet.patterns(model).is_empty() or fleet.last_number(model) > 0
+}
+
 pub spec fn is_empty(fleet: Fleet) -> Bool {
   every name: Text {
-    fleet.last_number(name) == 0 and fleet.latest_report(name) is none
+    fleet.last_number(name) == 0
+      and fleet.latest_report(name) is none
+      and fleet.patterns(name).is_empty()
+      and fleet.pins(name).is_empty()
   }
 }
 
@@ -209,6 +258,8 @@ pub fn Fleet.latest_report(self, device: Text) -> LatestReport? {
 }
 
 pub fn Fleet.pins(self, device: Text) -> read Settings {
+  claim result.is_empty() or @latest_report(device) is not none
+
   id = @devices.find(device) else return no_pins
   @devices.at(id).pins
 }
@@ -238,7 +289,18 @@ pub fn Fleet.patterns(self, model: Text) -> read Patterns {
 
 // The model needs a generation, and the patterns mustn't cover anything that's required.
 pub fn Fleet.can_protect(self, model: Text, patterns: Patterns) -> Bool {
+  claim result
+    == (@last_number(model) > 0
+      and spares_generations(self, model, patterns)
+      and spares_pins(self, model, patterns))
+
   id = @models.find(model) else return false
+  prove every device in @device_models.members_of(id) {
+    @latest_report(@devices.name_of(device)) is some(report)
+      and report.model == model
+      and identical(@pins(@devices.name_of(device)), @devices.at(device).pins)
+  }
+
   generations = @models.at(id).generations
   not generations.is_empty()
     and generations.all(
@@ -263,12 +325,44 @@ pub fn Fleet.set_patterns(edit self, model: Text, take patterns: Patterns) -> Bo
   true
 }
 
-// Returns what's laid over each generation for this device: its pins, and its protected settings at
-// the values that it runs. Those then never differ, and the patterns are only tried once a device.
-pub fn Fleet.overrides(self, device: Text) -> Settings {
-  report = @latest_report(device) else return Map()
-  patterns = @patterns(report.model)
-  overlaid(report.settings.filter((name, _) => is_protected(patterns, name)), @pins(device))
+spec fn Fleet.required(self, device: Text, generation: Generation, name: Text) -> Text? {
+  if @pins(device).has(name) { @pins(device).get(name) } else { generation.settings.get(name) }
+}
+
+spec fn Fleet.differs(
+  self,
+  device: Text,
+  report: LatestReport,
+  generation: Generation,
+  name: Text,
+) -> Bool {
+  not is_protected(@patterns(report.model), name)
+    and report.settings.get(name) != @required(device, generation, name)
+}
+
+spec fn Fleet.distance_to(self, device: Text, report: LatestReport, generation: Generation) -> Int {
+  distance(
+    report.settings,
+    generation.settings,
+    overrides(report.settings, @patterns(report.model), @pins(device)),
+  )
+}
+
+// The distance to any active generation, and not only the nearest, is the number of settings that
+// differ.
+pub proof fn distance_counts_differences(fleet: Fleet, device: Text, number: Int) {
+  claim if fleet.latest_report(device) is some(report)
+      and fleet.generation(report.model, number) is some(rival)
+      and not rival.is_retired {
+    spec steps = plan(
+      report.settings,
+      rival.settings,
+      overrides(report.settings, fleet.patterns(report.model), fleet.pins(device)),
+    )
+    fleet.distance_to(device, report, rival) == steps.size and every name: Text {
+      steps.has(name) == fleet.differs(device, report, rival, name)
+    }
+  }
 }
 
 // Returns none if the device hasn't reported, or if its model has no active generation.
@@ -278,7 +372,7 @@ pub fn Fleet.nearest(self, device: Text) -> Match? {
     @latest_report(device) is some(report)
       and @generation(report.model, found.number) is some(chosen)
       and not chosen.is_retired
-      and found.distance == distance(report.settings, chosen.settings, @overrides(device))
+      and found.distance == @distance_to(device, report, chosen)
   }
 
   // If there's any active generation, there's a match that's closer, or as close and no older.
@@ -287,22 +381,18 @@ pub fn Fleet.nearest(self, device: Text) -> Match? {
         and @generation(report.model, number) is some(rival)
         and not rival.is_retired {
       result is some(found)
-        and found.distance <= distance(report.settings, rival.settings, @overrides(device))
-        and (found.distance < distance(report.settings, rival.settings, @overrides(device))
-          or found.number >= number)
+        and found.distance <= @distance_to(device, report, rival)
+        and (found.distance < @distance_to(device, report, rival) or found.number >= number)
     }
   }
 
   report = try @latest_report(device)
-  overrides = @overrides(device)
+  own = overrides(report.settings, @patterns(report.model), @pins(device))
   var best: Match? = none
   for number in 1..@last_number(report.model) + 1 {
     generation = @generation(report.model, number) else panic("numbers have no gaps")
     if generation.is_retired { continue }
-    candidate = Match {
-      number,
-      distance: distance(report.settings, generation.settings, overrides),
-    }
+    candidate = Match { number, distance: distance(report.settings, generation.settings, own) }
 
     if best is some(found) and found.distance < candidate.distance { continue }
     best = candidate
@@ -318,14 +408,43 @@ pub fn Fleet.plan_for(self, device: Text) -> Plan? {
     @nearest(device) is some(found)
       and @latest_report(device) is some(report)
       and @generation(report.model, found.number) is some(target)
-      and steps == plan(report.settings, target.settings, @overrides(device))
+      and steps == plan(
+        report.settings,
+        target.settings,
+        overrides(report.settings, @patterns(report.model), @pins(device)),
+      )
       and steps.size == found.distance
+  }
+
+  // It has a step for each setting that differs, which it puts right, and for no other.
+  claim every name: Text {
+    if result is some(steps)
+        and @nearest(device) is some(found)
+        and @latest_report(device) is some(report)
+        and @generation(report.model, found.number) is some(target) {
+      steps.has(name) == @differs(device, report, target, name)
+        and (not steps.has(name)
+          or after_plan(report.settings, steps, name) == @required(device, target, name))
+    }
+  }
+
+  // It never cuts a device off by touching a protected setting, or undoes a pin.
+  claim every name: Text {
+    if result is some(steps) and @latest_report(device) is some(report) {
+      not (steps.has(name) and is_protected(@patterns(report.model), name))
+        and (not @pins(device).has(name)
+          or after_plan(report.settings, steps, name) == @pins(device).get(name))
+    }
   }
 
   found = try @nearest(device)
   report = @latest_report(device) else panic("a matched device has reported")
   target = @generation(report.model, found.number) else panic("a match's generation exists")
-  plan(report.settings, target.settings, @overrides(device))
+  plan(
+    report.settings,
+    target.settings,
+    overrides(report.settings, @patterns(report.model), @pins(device)),
+  )
 }
 
 // Returns whether the model has a generation or a device. One that had only devices, which have all

@@ -35,14 +35,63 @@ pub fn plan(running: Settings, baseline: Settings, overrides: Settings) -> Plan 
 
   var steps: Plan = Map()
   for name, value in overrides {
+    invariant every other: Text {
+      steps.get(other)
+        == if overrides.has(other) and not _rest.has(other) {
+          step_for(running, baseline, overrides, other)
+        } else {
+          none
+        }
+    }
+
+    invariant steps.size + _rest.entry_list().count(entry => running.get(entry.key) != entry.value)
+      == overrides.count((k, v) => running.get(k) != v)
+
     if running.get(name) != value { steps[name] = :set(value) }
   }
 
+  spec after_overrides = steps.size
   for name, value in baseline {
+    invariant every other: Text {
+      steps.get(other)
+        == if overrides.has(other) or (baseline.has(other) and not _rest.has(other)) {
+          step_for(running, baseline, overrides, other)
+        } else {
+          none
+        }
+    }
+
+    invariant steps.size + _rest.entry_list()
+        .count(entry => running.get(entry.key) != entry.value and not overrides.has(entry.key))
+      == after_overrides + baseline.count((k, v) => running.get(k) != v and not overrides.has(k))
+
     if running.get(name) != value and not overrides.has(name) { steps[name] = :set(value) }
   }
 
+  prove if overrides.is_empty() {
+    baseline.count((k, v) => running.get(k) != v and not overrides.has(k))
+      == baseline.count((k, v) => running.get(k) != v)
+  }
+
+  prove if overrides.is_empty() {
+    running.count((k, _) => not baseline.has(k) and not overrides.has(k))
+      == running.count((k, _) => not baseline.has(k))
+  }
+
   for name, _ in running {
+    invariant every other: Text {
+      steps.get(other)
+        == if overrides.has(other) or baseline.has(other) or not _rest.has(other) {
+          step_for(running, baseline, overrides, other)
+        } else {
+          none
+        }
+    }
+
+    invariant steps.size + _rest.entry_list()
+        .count(entry => not baseline.has(entry.key) and not overrides.has(entry.key))
+      == distance(running, baseline, overrides)
+
     if not baseline.has(name) and not overrides.has(name) { steps[name] = :remove }
   }
 
@@ -67,6 +116,11 @@ pub fn distance(running: Settings, baseline: Settings, overrides: Settings) -> I
 
 spec fn wanted(baseline: Settings, overrides: Settings, name: Text) -> Text? {
   if overrides.has(name) { overrides.get(name) } else { baseline.get(name) }
+}
+
+spec fn step_for(running: Settings, baseline: Settings, overrides: Settings, name: Text) -> Step? {
+  if running.get(name) == wanted(baseline, overrides, name) { return none }
+  if wanted(baseline, overrides, name) is some(value) { Step.set(value) } else { Step.remove }
 }
 
 // The value that a setting has once the device has followed the plan.

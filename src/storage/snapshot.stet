@@ -1,7 +1,9 @@
 // The events that take the place of the whole log when it's compacted.
 part proofs/snapshot
 
-import matching/fleet { Fleet, is_empty }
+import matching/fleet { Fleet, has_report, hides_no_drift, is_empty }
+import matching/patterns { Patterns }
+import matching/settings { Settings }
 import ./events { Approval, Event, Pinning, Protection, Report, Retirement, can_follow, leads_to }
 
 // The events that have been put so far. Only the proof keeps them.
@@ -39,24 +41,36 @@ internal fn write(fleet: Fleet, put: fn(Event)) -> Written {
 
     // These come after the generations, since a retired one may have settings that they cover.
     patterns = fleet.patterns(model)
+    proof protection_advances(fleet, start.after(last), Protection { model, patterns })
     if not patterns.is_empty() {
       emit(edit written, :protected(Protection { model, patterns }), put)
     }
 
+    spec protected = Progress { ..start.after(last), has_patterns: true }
+    prove has_written(written, fleet, protected)
     devices = fleet.device_names(model)
     for at, device in devices {
-      invariant has_written(written, fleet, Progress {
-        ..start.after(last),
-        devices: devices[..at],
-      })
+      invariant has_written(written, fleet, protected.with_devices(devices[..at], devices[..at]))
 
       latest = fleet.latest_report(device) else panic("a listed device has reported")
-      emit(edit written, :reported([Report { device, model, settings: latest.settings }]), put)
+      report = Report { device, model, settings: latest.settings }
+      spec waiting = protected.with_devices(devices[..at], devices[..at])
+      spec reported = protected.with_devices(devices[..at + 1], devices[..at])
+      proof report_advances(fleet, waiting, report, reported)
+      emit(edit written, :reported([report]), put)
+
+      prove has_written(written, fleet, reported)
       pins = fleet.pins(device)
+      proof pinning_advances(fleet, reported, Pinning { device, pins })
       if not pins.is_empty() { emit(edit written, :pinned(Pinning { device, pins }), put) }
     }
+
+    proof model_is_done(fleet, protected.with_devices(devices, devices), Progress {
+      models: models[..done + 1],
+    })
   }
 
+  proof all_is_done(fleet, Progress { models })
   written
 }
 
@@ -68,6 +82,11 @@ pub proof fn gives_same_answers(fleet: Fleet, rebuilt: Fleet, model: Text, devic
   claim rebuilt.device_names(model) == fleet.device_names(model)
   claim rebuilt.nearest(device) == fleet.nearest(device)
   claim rebuilt.plan_for(device) == fleet.plan_for(device)
+
+  same_pins_are_identical(rebuilt.pins(device), fleet.pins(device))
+  if fleet.latest_report(device) is some(latest) {
+    same_patterns_are_identical(rebuilt.patterns(latest.model), fleet.patterns(latest.model))
+  }
 
   prove every name: Text { rebuilt.device_names(name) == fleet.device_names(name) } by {
     same_members_sorted(rebuilt.device_names(name), fleet.device_names(name), (a, b) => a < b)
@@ -104,12 +123,21 @@ spec fn builds(written: [Event], now: Fleet) -> Bool {
 spec fn is_same_fleet(fleet: Fleet, other: Fleet) -> Bool {
   every model: Text {
     has_all_generations(fleet, other, model)
-      and identical(other.patterns(model), fleet.patterns(model))
+      and is_same_patterns(other.patterns(model), fleet.patterns(model))
   }
     and every device: Text {
       identical(other.latest_report(device), fleet.latest_report(device))
-        and identical(other.pins(device), fleet.pins(device))
+        and is_same_pins(other.pins(device), fleet.pins(device))
     }
+}
+
+// An empty list isn't written, so its rebuilt copy is only known to be empty too.
+spec fn is_same_patterns(first: Patterns, second: Patterns) -> Bool {
+  identical(first, second) or (first.is_empty() and second.is_empty())
+}
+
+spec fn is_same_pins(first: Settings, second: Settings) -> Bool {
+  identical(first, second) or (first.is_empty() and second.is_empty())
 }
 
 spec fn has_all_generations(fleet: Fleet, other: Fleet, model: Text) -> Bool {

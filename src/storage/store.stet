@@ -74,6 +74,9 @@ fn run_locked<E>(db: Store, compaction: Compaction, decide: fn(Fleet) -> Event? 
   // It never says that nothing was saved once the log has taken a record.
   claim if fails Failure.not_saved(_) { wal.write never returned _ }
 
+  // When `decide` refuses, nothing has been written.
+  claim if fails and not fails Failure(_) { wal.write never called }
+
   // A compaction that nobody asked for never fails a command.
   claim if fails Failure.not_compacted { compaction == :now }
 
