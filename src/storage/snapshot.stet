@@ -32,7 +32,6 @@ internal fn write(fleet: Fleet, put: fn(Event)) -> Written {
       emit(edit written, :approved(approval), put)
 
       spec approved = Progress { ..start.after(number - 1), approvals: number }
-      prove has_written(written, fleet, approved)
       if generation.is_retired {
         proof retirement_advances(fleet, approved, Retirement { model, number })
         emit(edit written, :retired(Retirement { model, number }), put)

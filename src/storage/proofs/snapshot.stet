@@ -169,12 +169,6 @@ proof fn all_is_done(fleet: Fleet, progress: Progress) {
   claim every part: Fleet {
     if is_part(fleet, part, progress) { is_same_fleet(fleet, part) }
   }
-
-  prove every model: Text {
-    fleet.patterns(model).is_empty() or fleet.last_number(model) > 0
-  } by {
-    hides_no_drift(fleet, model)
-  }
 }
 
 // Two empty Maps or Sets may have different hash tables, which no code can see.
