@@ -29,6 +29,21 @@ It never names a generation that a crash or a power cut could take away.
     dam-2: PX-200 generation 2, distance 1
     well-7: PX-200 generation 2, distance 3
 
+A model's protected settings, such as an address, are left out of matches and plans. A device's pins
+say what it should run, whatever its generation says. Quote a `*`, so that the shell leaves it alone.
+
+    $ baselines db protect PX-200 debug 'cal.*'
+    PX-200: 2 protected
+      cal.*
+      debug
+    $ baselines db pin well-7 rpm=1200
+    well-7: 1 pinned
+      rpm=1200
+    $ baselines db plan well-7
+    well-7: PX-200 generation 2, distance 2, 1 pinned
+      set cutoff=9 (missing)
+      set rpm=1200 (now 1400) [pinned]
+
 | Command | What it does |
 |-|-|
 | `init` | Makes an empty store, unless there is one. No other command does. |
@@ -40,6 +55,11 @@ It never names a generation that a crash or a power cut could take away.
 | `load FILE` | Records a report from each line of JSON, all or none. `-` is standard input. |
 | `matches [MODEL]` | Lists each device's nearest generation. |
 | `plan DEVICE` | Prints what would move a device onto its nearest generation. |
+| `protect MODEL PATTERN...` | Protects the settings that have these names, or begin with the text before a final `*`. |
+| `unprotect MODEL PATTERN...` | Removes those patterns. |
+| `pin DEVICE NAME=VALUE...` | Says what one device should run. |
+| `unpin DEVICE NAME...` | Removes those pins. |
+| `exceptions [MODEL]` | Lists the patterns and the pins. |
 | `compact` | Drops replaced reports from the log now. That also happens as the log grows. |
 
 It exits with 1 if it refuses a request, 2 for malformed input, 3 if the store can't be used, and 4
@@ -48,7 +68,8 @@ off can be run again. To back up a store, copy its whole folder while no command
 
 Every command reads the whole store into memory. With 100,000 devices of 50 settings each, and 20
 active generations for each model, `plan` takes under a second, `matches` 2 seconds and `load`
-3 seconds, in 0.6 to 1.9 GB of memory.
+3 seconds, in 0.6 to 1.9 GB of memory. Twenty patterns add little by themselves. If each device also
+reports twenty settings that they cover, `matches` takes 3.5 seconds and `load` 6, in 1.1 to 3.3 GB.
 
 ## Limits
 - Reads may fail on a full or read-only disk. A read writes to the store's folder, to confirm that
@@ -56,22 +77,30 @@ active generations for each model, `plan` takes under a second, `matches` 2 seco
   a copy of the log.
 - A store that's restored from an older backup, or made again by `init` after its logs were deleted,
   reuses the generation numbers that it lost.
+- A build from before patterns and pins can't open a store whose log has any.
 
 ## What's proved
 - A match is to a generation of the device's own model that isn't retired. No other is closer, ties
   go to the newer one, and a device has a match whenever its model has such a generation.
-- A plan has a step for each setting that differs and for no other, and following it gives exactly
-  the matched generation's settings. The match's distance is the number of those steps.
+- A plan has a step for each setting that differs and for no other, and following it leaves none
+  that differs. That's against the matched generation with the device's pins laid over it, leaving
+  out protected settings. The match's distance is the number of those steps.
+- No plan sets or removes a protected setting, and following one leaves every pinned setting at its
+  pinned value.
+- A setting that an active generation or a pin requires is never protected. A pattern covers just
+  its own name or, if it ends in `*`, the names that begin with the text before that.
 - The fleet's lists of models and devices are complete and in order, with nothing twice.
 - An event does just what it says, whether a command makes it or the log replays it. An approval
   takes the model's next number, a retirement marks one generation, and a report replaces one
-  device's. None of them removes a generation, changes its settings or brings it out of retirement.
-  An event is refused only if its number doesn't fit, and then changes nothing.
-- When `approve`, `retire`, `report` or `load` succeeds, the fleet that it answers from has what was
-  asked for. A command writes at most one record to the log, which is the event that it applied, and
-  the other commands add none.
+  device's, and drops its pins just if its model changes. The other two replace one model's patterns
+  or one device's pins. None of them removes a generation, changes its settings or brings it out of
+  retirement. An event is refused only if its number doesn't fit, if it lacks the generation or the
+  device that it needs, or if it would leave a required setting protected. It then changes nothing.
+- When `approve`, `retire`, `report`, `load`, `protect`, `unprotect`, `pin` or `unpin` succeeds, the
+  fleet that it answers from has what was asked for. A command writes at most one record to the log,
+  which is the event that it applied, and the other commands add none.
 - The events that a compaction lists are all accepted by an empty fleet, and give it the same
-  models, generations, devices, matches and plans.
+  models, generations, devices, patterns, pins, matches and plans.
 - Nothing but help is printed on standard output until the log has confirmed that all of its records
   are on disk, and a refusal that has opened the log waits for that too. That relies on the log
   library's own proofs, and on a disk that keeps what it syncs.
@@ -83,24 +112,28 @@ active generations for each model, `plan` takes under a second, `matches` 2 seco
 ## What's only tested
 - That the log hands back every record after a crash, and that a compaction's events are written and
   take the old log's place. So it's only tested that numbers aren't reused and settings don't change
-  across either, and that a command happens whole or not at all. The tests simulate kills, power
-  cuts, failing disks and simultaneous commands, both in `compact` and in the compaction that happens
-  as the log grows, whose size they lower. They check that a command's exit code and message say
-  truly whether it saved, and damage each byte of a small log. A script also kills the real program.
+  across either, that patterns and pins survive both, and that a command happens whole or not at all.
+  The tests simulate kills, power cuts, failing disks and simultaneous commands, both in `compact`
+  and in the compaction that happens as the log grows, whose size they lower. They check that a
+  command's exit code and message say truly whether it saved, and damage each byte of a small log. A
+  script also kills the real program.
+- That `protect`, `unprotect`, `pin` and `unpin` leave the rest of their list alone, that a command is
+  refused for a clash just when there is one, and which clash it names.
 - That commands take turns, and that a compaction is given the current fleet, and writes it once.
 - That damage to a confirmed approval stops the store even after a power cut, however the command
   after it ended, and that a refusal or a lack of room leaves nothing to repair.
 - Reading the input, turning the fleet into lines, the wording of answers and errors, and that a
   repeated approval adds nothing. Random series of all the commands that write are compared with a
   plain version of the spec: each one's whole answer, and after each, all that `generations`, `show`,
-  `matches` and `plan` print. Malformed input has examples of its own and random bytes, and quoting
-  has random text and every character. A script checks a large fleet's matches, and that a
-  compaction leaves them as they were.
+  `matches`, `plan` and `exceptions` print. Malformed input has examples of its own and random bytes,
+  and quoting has random text and every character. A script checks a large fleet's matches, with and
+  without patterns and pins, and that a compaction leaves them as they were.
 
 Each time the store is opened, the log's checksums and the order of its generation numbers are
-checked. If either is wrong, the command stops. The exception is a bad last record whose command
-never finished, which is taken for an unfinished write and dropped. A confirmed record can only pass
-for one if the disk also failed to keep log.end, which notes the log's length.
+checked, and so is each event for a clash. If any is wrong, the command stops. The exception is a bad
+last record whose command never finished, which is taken for an unfinished write and dropped. A
+confirmed record can only pass for one if the disk also failed to keep log.end, which notes the log's
+length.
 
 ## Layout
 - src/matching has the fleet and the rules, and can do no I/O.
