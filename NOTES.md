@@ -5,7 +5,8 @@ None.
 
 ## Rules that must always hold
 1. I'm never shown a generation, or sent toward one, that a crash or a power cut could take away.
-2. A model's generation numbers only go up, and no number is ever given to two generations.
+2. A model's generation numbers only go up, and no number is ever given to two generations, even
+   if the model was dropped in between.
 3. Once I've approved a generation, its settings never change.
 4. A device is matched to a generation of its own model that isn't retired. No other such generation
    is closer, and a tie goes to the newer one.
@@ -20,6 +21,10 @@ None.
 10. A setting that an active generation or a pin requires is never protected, so drift from it is
     never hidden.
 11. Patterns and pins change whole or not at all, and once confirmed survive crashes and compaction.
+12. A model is dropped whole or not at all, and once that's confirmed, no crash or compaction brings
+    back its generations, patterns, devices or pins.
+13. Dropping a model changes no answer about another model or its devices.
+14. A model is never dropped while it has an active generation.
 
 ## Other rules
 - A setting that only one side has differs. The plan adds one that the device lacks, and removes
@@ -70,3 +75,16 @@ None.
   plan's step for a pinned setting ends with `[pinned]`.
 - `exceptions` prints each model's patterns and then its devices' pins, and leaves out empty lists.
   It refuses an unknown model.
+
+### Dropping a model
+- `drop` removes a model's generations and patterns, and its devices with their reports and pins. It
+  answers with how many generations and devices went, even if one count is 0.
+- It's refused if a generation is active, and names the oldest such. It's refused for an unknown
+  model too, so a `drop` that's run again after it was saved exits with 1.
+- A name that's missing, empty or not UTF-8 is malformed.
+- Afterwards the model is unknown, and its devices haven't reported. The next report of one is its
+  first, whichever model it names. A device that had moved to another model isn't touched.
+- The name can be used again, by an approval or a report. Its numbers then go on from the last one
+  that it had, as rule 2 needs: after PX's generations 1 and 2 are dropped, the next is 3.
+- The next compaction frees the space. All that it keeps of a dropped model is its name and its last
+  number, or nothing if it never had a generation.
