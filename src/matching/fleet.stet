@@ -7,8 +7,14 @@ import ./settings { Plan, Settings, after_plan, distance, plan }
 
 pub data Generation { model: Id<Model>, number: Int, settings: Settings, is_retired: Bool = false }
 
-// Generation n is at position n - 1. None is ever removed, so its number can't be given out again.
-pub type Model { name: Text, generations: List<Id<Generation>> = [], patterns: Patterns = Set() }
+// Its generations are numbered in order from `last_dropped + 1`. A model that's dropped is emptied
+// but keeps its entry, so that its numbers can't be given out again.
+pub type Model {
+  name: Text,
+  last_dropped: Size = 0,
+  generations: List<Id<Generation>> = [],
+  patterns: Patterns = Set(),
+}
 
 // Its pins say what it should run, whatever its generation says.
 pub data Device { settings: Settings, pins: Settings = Map() }
@@ -42,7 +48,7 @@ pub type Fleet {
       every position in 0..model.generations.size {
         @generations.get(model.generations[position]) is some(generation)
           and generation.model == id
-          and generation.number == position + 1
+          and generation.number == model.last_dropped + position + 1
       }
     }
   }
@@ -71,31 +77,41 @@ pub type Fleet {
   }
   claim every method { keeps_history(old self, self) }
 
-// Every generation keeps its number and its settings, and a retired one stays retired.
+// Numbers only go up, and one that was dropped never names a generation again. Every generation
+// keeps its number and its settings, and a retired one stays retired, until it's dropped.
 pub spec fn keeps_history(before: Fleet, after: Fleet) -> Bool {
   every model: Text {
-    every number: Int {
-      if before.generation(model, number) is some(was) {
-        after.generation(model, number) is some(now)
-          and identical(now.settings, was.settings)
-          and (now.is_retired or not was.is_retired)
+    after.last_number(model) >= before.last_number(model)
+      and after.last_dropped(model) >= before.last_dropped(model)
+      and every number: Int {
+        if before.generation(model, number) is some(was) {
+          if after.generation(model, number) is some(now) {
+            identical(now.settings, was.settings) and (now.is_retired or not was.is_retired)
+          } else {
+            was.is_retired and after.last_dropped(model) >= before.last_number(model)
+          }
+        }
       }
-    }
   }
 }
 
 pub spec fn has_same_generations(before: Fleet, after: Fleet) -> Bool {
-  every model: Text {
-    after.last_number(model) == before.last_number(model) and every number: Int {
+  every model: Text { keeps_generations_of(before, after, model) }
+}
+
+spec fn keeps_generations_of(before: Fleet, after: Fleet, model: Text) -> Bool {
+  after.last_number(model) == before.last_number(model)
+    and after.last_dropped(model) == before.last_dropped(model)
+    and every number: Int {
       identical(after.generation(model, number), before.generation(model, number))
     }
-  }
 }
 
 // Every generation but this one is as it was, and no other has been added.
 pub spec fn keeps_other_generations(before: Fleet, after: Fleet, model: Text, number: Int) -> Bool {
   every other: Text {
     (other == model or after.last_number(other) == before.last_number(other))
+      and after.last_dropped(other) == before.last_dropped(other)
       and every other_number: Int {
         (other == model and other_number == number)
           or identical(
@@ -138,6 +154,23 @@ pub spec fn has_report(fleet: Fleet, device: Text, model: Text, settings: Settin
     and identical(report.settings, settings)
 }
 
+// Nothing is left of the model or its devices but its last number, and all else is as it was.
+pub spec fn drops_model(before: Fleet, after: Fleet, model: Text, last_number: Int) -> Bool {
+  after.last_dropped(model) == last_number
+    and after.last_number(model) == last_number
+    and after.patterns(model).is_empty()
+    and keeps_other_patterns(before, after, model)
+    and every other: Text { other == model or keeps_generations_of(before, after, other) }
+    and every device: Text {
+      if before.latest_report(device) is some(report) and report.model == model {
+        after.latest_report(device) is none and after.pins(device).is_empty()
+      } else {
+        identical(after.latest_report(device), before.latest_report(device))
+          and identical(after.pins(device), before.pins(device))
+      }
+    }
+}
+
 pub spec fn spares_generations(fleet: Fleet, model: Text, patterns: Patterns) -> Bool {
   every number: Int {
     if fleet.generation(model, number) is some(generation) {
@@ -158,7 +191,7 @@ pub spec fn spares_pins(fleet: Fleet, model: Text, patterns: Patterns) -> Bool {
 pub proof fn hides_no_drift(fleet: Fleet, model: Text) {
   claim spares_generations(fleet, model, fleet.patterns(model))
   claim spares_pins(fleet, model, fleet.patterns(model))
-  claim fleet.patterns(model).is_empty() or fleet.last_number(model) > 0
+  claim fleet.patterns(model).is_empty() or fleet.generation_count(model) > 0
 }
 
 pub spec fn is_empty(fleet: Fleet) -> Bool {
@@ -176,21 +209,34 @@ pub fn Fleet.new() -> Fleet {
   Fleet {}
 }
 
-// Returns the number of the model's newest generation, retired or not, or 0 if it has none.
+// Returns the last number that the model gave out, even if that generation has been retired or
+// dropped, or 0 if it never had one.
 pub fn Fleet.last_number(self, model: Text) -> Int {
+  @last_dropped(model) + @generation_count(model)
+}
+
+// Returns the last number that the model had when it was last dropped, or 0 if it never was.
+pub fn Fleet.last_dropped(self, model: Text) -> Size {
+  id = @models.find(model) else return 0
+  @models.at(id).last_dropped
+}
+
+// Returns how many generations the model has, retired or not.
+pub fn Fleet.generation_count(self, model: Text) -> Size {
   id = @models.find(model) else return 0
   @models.at(id).generations.size
 }
 
 pub fn Fleet.generation(self, model: Text, number: Int) -> read Generation? {
-  claim (result is not none) == (1 <= number <= @last_number(model))
+  claim (result is not none) == (@last_dropped(model) < number <= @last_number(model))
 
   @generations.at(try @generation_id(model, number))
 }
 
 fn Fleet.generation_id(self, model: Text, number: Int) -> Id<Generation>? {
-  if number < 1 { return none }
-  @models.at(try @models.find(model)).generations.get(number - 1)
+  entry = @models.at(try @models.find(model))
+  if number <= entry.last_dropped { return none }
+  entry.generations.get(number - entry.last_dropped - 1)
 }
 
 // Adds a generation, and returns its number.
@@ -204,8 +250,8 @@ pub fn Fleet.approve(edit self, model: Text, take settings: Settings) -> Int {
   claim has_same_reports(old self, self) and has_same_pins(old self, self)
   claim has_same_patterns(old self, self)
 
+  number = @last_number(model) + 1
   model_id = @models.find_or_add_by(model, _ => Model { name: model })
-  number = @models.at(model_id).generations.size + 1
   id = @generations.add(Generation { model: model_id, number, settings })
   @models.at(model_id).generations.push(id)
   number
@@ -290,7 +336,7 @@ pub fn Fleet.patterns(self, model: Text) -> read Patterns {
 // The model needs a generation, and the patterns mustn't cover anything that's required.
 pub fn Fleet.can_protect(self, model: Text, patterns: Patterns) -> Bool {
   claim result
-    == (@last_number(model) > 0
+    == (@generation_count(model) > 0
       and spares_generations(self, model, patterns)
       and spares_pins(self, model, patterns))
 
@@ -322,6 +368,50 @@ pub fn Fleet.set_patterns(edit self, model: Text, take patterns: Patterns) -> Bo
   if not @can_protect(model, patterns) { return false }
   id = @models.find(model) else panic("a model that can be protected has a generation")
   @models.at(id).patterns = patterns
+  true
+}
+
+// Returns the number of the model's oldest generation that isn't retired, if there's any.
+pub fn Fleet.oldest_active(self, model: Text) -> Int? {
+  claim if result is some(oldest) {
+    @generation(model, oldest) is some(generation) and not generation.is_retired
+  }
+
+  claim every number: Int {
+    if @generation(model, number) is some(generation) and not generation.is_retired {
+      result is some(oldest) and oldest <= number
+    }
+  }
+
+  for number in @last_dropped(model) + 1..@last_number(model) + 1 {
+    generation = @generation(model, number) else panic("numbers have no gaps")
+    if not generation.is_retired { return number }
+  }
+
+  none
+}
+
+// No generation may be active, and the number has to be the model's last. But any number fits a
+// model that has given out none, which is how a snapshot hands on the numbers that were dropped.
+pub fn Fleet.can_drop(self, model: Text, last_number: Size) -> Bool {
+  @oldest_active(model) is none and (@last_number(model) == last_number or @last_number(model) == 0)
+}
+
+// Removes a model's generations, patterns and devices. Its next generation will follow
+// `last_number`. Returns false, and changes nothing, if it can't be dropped.
+pub fn Fleet.drop(edit self, model: Text, last_number: Size) -> Bool {
+  claim result == (old self).can_drop(model, last_number)
+  claim if result {
+    drops_model(old self, self, model, last_number)
+  } else {
+    identical(self, old self)
+  }
+
+  if not @can_drop(model, last_number) { return false }
+  id = @models.find_or_add_by(model, _ => Model { name: model })
+  for device in @device_models.remove_owner(id) { _ = @devices.remove(device) }
+  for generation in @models.at(id).generations { _ = @generations.remove(generation) }
+  @models.at(id) = Model { name: model, last_dropped: last_number }
   true
 }
 
@@ -389,7 +479,7 @@ pub fn Fleet.nearest(self, device: Text) -> Match? {
   report = try @latest_report(device)
   own = overrides(report.settings, @patterns(report.model), @pins(device))
   var best: Match? = none
-  for number in 1..@last_number(report.model) + 1 {
+  for number in @last_dropped(report.model) + 1..@last_number(report.model) + 1 {
     generation = @generation(report.model, number) else panic("numbers have no gaps")
     if generation.is_retired { continue }
     candidate = Match { number, distance: distance(report.settings, generation.settings, own) }
@@ -447,10 +537,11 @@ pub fn Fleet.plan_for(self, device: Text) -> Plan? {
   )
 }
 
-// Returns whether the model has a generation or a device. One that had only devices, which have all
-// moved to other models, is still in `models`. But a compaction drops it, so it mustn't show.
+// Returns whether the model has a generation or a device. One that was dropped is still in
+// `models`, and so is one that had only devices, which have all moved to other models. Neither may
+// show.
 pub fn Fleet.has_model(self, model: Text) -> Bool {
-  claim result == (@last_number(model) > 0 or not @device_names(model).is_empty())
+  claim result == (@generation_count(model) > 0 or not @device_names(model).is_empty())
 
   id = @models.find(model) else return false
   not @models.at(id).generations.is_empty() or not @device_models.members_of(id).is_empty()
