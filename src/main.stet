@@ -22,6 +22,7 @@ claim never uses Fleet.retire except [events.apply]
 claim never uses Fleet.report except [events.apply]
 claim never uses Fleet.set_pins except [events.apply]
 claim never uses Fleet.set_patterns except [events.apply]
+claim never uses Fleet.drop except [events.apply]
 claim never uses events.apply except [events.replay, store.append]
 claim never uses events.replay except [store.open_log]
 claim never uses wal.write except [store.append]

@@ -554,13 +554,26 @@ pub fn Fleet.model_names(self) -> List<Text> {
     every j in 0..i { result[j] < result[i] }
   }
 
+  @remembered_models().filter(name => @has_model(name))
+}
+
+// Like `model_names`, with those too that have nothing left but the numbers that they used.
+pub fn Fleet.remembered_models(self) -> List<Text> {
+  claim every model: Text {
+    result.has(model) == (@has_model(model) or @last_dropped(model) > 0)
+  }
+
+  claim every i in 0..result.size {
+    every j in 0..i { result[j] < result[i] }
+  }
+
   names = @models.by_id.values.map(model => model.name)
   prove every i in 0..names.size { @models.find(names[i]) == @models.by_id.id_at(i) }
   prove every i in 0..names.size {
     every j in 0..i { names[j] != names[i] }
   }
 
-  names.filter(name => @has_model(name)).sorted()
+  names.filter(name => @has_model(name) or @last_dropped(name) > 0).sorted()
 }
 
 // Returns the names of the model's devices, sorted.

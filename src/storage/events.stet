@@ -3,8 +3,8 @@ pub module
 
 import bytes { Bytes }
 import matching/fleet {
-  Fleet, has_report, has_same_generations, has_same_patterns, has_same_pins, has_same_reports,
-  keeps_history, keeps_other_generations, keeps_other_patterns, keeps_other_pins,
+  Fleet, drops_model, has_report, has_same_generations, has_same_patterns, has_same_pins,
+  has_same_reports, keeps_history, keeps_other_generations, keeps_other_patterns, keeps_other_pins,
 }
 import matching/patterns { Patterns, protects_none }
 import matching/settings { Settings }
@@ -17,6 +17,7 @@ pub type Event =
   | reported(List<Report>)
   | pinned(Pinning)
   | protected(Protection)
+  | dropped(Removal)
 
 pub data Approval { model: Text, number: Int, settings: Settings }
 pub data Retirement { model: Text, number: Int }
@@ -26,12 +27,16 @@ pub data Report { device: Text, model: Text, settings: Settings }
 pub data Pinning { device: Text, pins: Settings }
 pub data Protection { model: Text, patterns: Patterns }
 
+// It holds the model's last number so that a snapshot can keep that, without the generations.
+pub data Removal { model: Text, last_number: Size }
+
 pub Event is Bytes { is_saved = true }
 
 claim every event: Event { bytes.try_decode<Event>(bytes.encode(event)) == event }
 
 // An approval has to take its model's next number, and a retirement has to name a generation. Pins
 // need a device, patterns need a generation, and no event may leave a required setting protected.
+// A drop can't take an active generation, or change a number that the model has reached.
 pub fn can_follow(fleet: Fleet, event: Event) -> Bool {
   match event {
     :approved(approval) => approval.number == fleet.last_number(approval.model) + 1
@@ -40,6 +45,7 @@ pub fn can_follow(fleet: Fleet, event: Event) -> Bool {
     :reported(_) => true
     :pinned(pinning) => fleet.can_pin(pinning.device, pinning.pins)
     :protected(protection) => fleet.can_protect(protection.model, protection.patterns)
+    :dropped(removal) => fleet.can_drop(removal.model, removal.last_number)
   }
 }
 
@@ -76,6 +82,7 @@ pub spec fn leads_to(before: Fleet, event: Event, after: Fleet) -> Bool {
       and has_same_generations(before, after)
       and has_same_reports(before, after)
       and has_same_pins(before, after)
+    :dropped(Removal { model, last_number }) => drops_model(before, after, model, last_number)
   }
 }
 
@@ -118,6 +125,7 @@ pub fn apply(edit fleet: Fleet, take event: Event) -> Bool {
     :reported(reports) => record_reports(edit fleet, reports)
     :pinned(pinning) => return fleet.set_pins(pinning.device, pinning.pins)
     :protected(protection) => return fleet.set_patterns(protection.model, protection.patterns)
+    :dropped(removal) => return fleet.drop(removal.model, removal.last_number)
   }
 
   true

@@ -28,3 +28,20 @@ test "a log that would leave a required setting protected is refused" {
     ),
   )
 }
+
+fn removal(last_number: Size) -> List<u8> {
+  bytes.encode(Event.dropped(Removal { model: "px", last_number }))
+}
+
+test "a log that drops a live model, or goes back on a dropped one's numbers, is refused" {
+  var fleet = Fleet.new()
+  expect replay(edit fleet, removal(2))  // A snapshot begins a model that was dropped like this.
+  expect not replay(edit fleet, approval(each(1, 2, 4)))
+  expect replay(edit fleet, approval(3))
+  expect not replay(edit fleet, removal(3))
+  expect fleet.retire("px", 3)
+  expect not replay(edit fleet, removal(each(0, 2, 4)))
+  expect replay(edit fleet, removal(3))
+  expect not apply(edit fleet, :retired(Retirement { model: "px", number: 3 }))
+  expect fleet.last_number("px") == 3
+}

@@ -4,26 +4,33 @@ part proofs/snapshot
 import matching/fleet { Fleet, has_report, hides_no_drift, is_empty }
 import matching/patterns { Patterns }
 import matching/settings { Settings }
-import ./events { Approval, Event, Pinning, Protection, Report, Retirement, can_follow, leads_to }
+import ./events {
+  Approval, Event, Pinning, Protection, Removal, Report, Retirement, can_follow, leads_to,
+}
 
 // The events that have been put so far. Only the proof keeps them.
 type Written = ProofOnly<List<Event>>
 
-// Passes `put` the events that rebuild the fleet. Retired generations are among them, since they
-// hold their numbers.
+// Passes `put` the events that rebuild the fleet. Retired generations are among them, but of those
+// that were dropped there's only the last number.
 internal fn write(fleet: Fleet, put: fn(Event)) -> Written {
   claim every rebuilt: Fleet {
     if builds(result, rebuilt) { is_same_fleet(fleet, rebuilt) }
   }
 
   var written: Written = proof_only([])
-  models = fleet.model_names()
+  models = fleet.remembered_models()
   for done, model in models {
     invariant has_written(written, fleet, Progress { models: models[..done] })
 
     spec start = Progress { models: models[..done], model }
+    last_dropped = fleet.last_dropped(model)
+    if last_dropped > 0 {
+      emit(edit written, :dropped(Removal { model, last_number: last_dropped }), put)
+    }
+
     last = fleet.last_number(model)
-    for number in 1..last + 1 {
+    for number in last_dropped + 1..last + 1 {
       invariant has_written(written, fleet, start.after(number - 1))
 
       generation = fleet.generation(model, number) else panic("numbers have no gaps")

@@ -11,8 +11,9 @@ type Action =
   | report(Name, Name, Settings)
   | pin(Name, Settings)
   | protect(Name, Set<Text>)
+  | drop(Name)
 
-test "a snapshot rebuilds every model, generation, report, pin and pattern" (
+test "a snapshot rebuilds every model, generation, report, pin, pattern and number" (
   actions: List<Action>,
 ) {
   var fleet = Fleet.new(), rebuilt = Fleet.new()
@@ -25,6 +26,11 @@ test "a snapshot rebuilds every model, generation, report, pin and pattern" (
       :report(device, model, settings) => fleet.report(device.name, model.name, settings)
       :pin(device, pins) => _ = fleet.set_pins(device.name, pins)
       :protect(model, patterns) => _ = fleet.set_patterns(model.name, patterns)
+      :drop(model) => {
+        last = fleet.last_number(model.name)
+        for number in 1..=last { _ = fleet.retire(model.name, number) }
+        expect fleet.drop(model.name, last)
+      }
     }
   }
 
@@ -38,7 +44,8 @@ test "a snapshot rebuilds every model, generation, report, pin and pattern" (
     expect rebuilt.pins(name) == fleet.pins(name)
     expect rebuilt.patterns(name) == fleet.patterns(name)
     expect rebuilt.last_number(name) == fleet.last_number(name)
-    for number in 1..=fleet.last_number(name) {
+    expect rebuilt.last_dropped(name) == fleet.last_dropped(name)
+    for number in fleet.last_dropped(name) + 1..=fleet.last_number(name) {
       expect fleet.generation(name, number) is some(was)
         and rebuilt.generation(name, number) is some(now)
         and now.settings == was.settings
