@@ -78,7 +78,7 @@ None.
 
 ### Dropping a model
 - `drop` removes a model's generations and patterns, and its devices with their reports and pins. It
-  answers with how many generations and devices went, even if one count is 0.
+  answers with how many generations and devices went, in plain digits, even if one count is 0.
 - It's refused if a generation is active, and names the oldest such. It's refused for an unknown
   model too, so a `drop` that's run again after it was saved exits with 1.
 - A name that's missing, empty or not UTF-8 is malformed.

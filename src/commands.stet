@@ -2,7 +2,7 @@
 import matching/fleet { Fleet, Generation, LatestReport, has_report }
 import matching/patterns { Patterns, first_protected }
 import matching/settings { Settings, overlaid }
-import storage/events { Approval, Pinning, Protection, Report, Retirement }
+import storage/events { Approval, Pinning, Protection, Removal, Report, Retirement }
 import storage/store { Store }
 import ./output { shown, title }
 
@@ -70,7 +70,7 @@ pub fn generations(db: Store, only_model: Text?) -> Text {
   fleet = store.load(db)
   var lines = ""
   for model in chosen_models(fleet, only_model) {
-    for number in 1..=fleet.last_number(model) {
+    for number in fleet.last_dropped(model) + 1..=fleet.last_number(model) {
       lines.add(output.generation_line(model, find_generation(fleet, model, number)))
     }
   }
@@ -202,6 +202,27 @@ pub fn exceptions(db: Store, only_model: Text?) -> Text {
   lines
 }
 
+pub fn drop(db: Store, model: Text) -> Text {
+  claim if succeeds {
+    last store.change returned saved and not saved.has_model(model)
+  }
+
+  var answer = ""
+  _ = store.change(db, before => {
+    check_has_model(before, model)
+    if before.oldest_active(model) is some(number) {
+      fail Refusal { message: "can't drop {shown(model)}: generation {number} is active" }
+    }
+
+    answer =
+      output.dropped_line(model, before.generation_count(model), before.device_names(model).size)
+    last_number = Size.of(before.last_number(model)) else panic("no model has had 2^56 generations")
+    :dropped(Removal { model, last_number })
+  })
+
+  answer
+}
+
 pub fn compact(db: Store) -> Text {
   store.compact(db)
   "the store is compacted\n"
@@ -214,7 +235,7 @@ fn match_line(fleet: Fleet, device: Text) -> Text {
 
 fn chosen_models(fleet: Fleet, only_model: Text?) -> List<Text> {
   model = only_model else return fleet.model_names()
-  if not fleet.has_model(model) { fail Refusal { message: "there's no model {shown(model)}" } }
+  check_has_model(fleet, model)
   [model]
 }
 
@@ -226,8 +247,14 @@ fn find_report(fleet: Fleet, device: Text) -> LatestReport {
   fleet.latest_report(device) else fail Refusal { message: "{shown(device)} hasn't reported" }
 }
 
+fn check_has_model(fleet: Fleet, model: Text) {
+  if not fleet.has_model(model) { fail Refusal { message: "there's no model {shown(model)}" } }
+}
+
 fn check_has_generation(fleet: Fleet, model: Text) {
-  if fleet.last_number(model) == 0 { fail Refusal { message: "{shown(model)} has no generation" } }
+  if fleet.generation_count(model) == 0 {
+    fail Refusal { message: "{shown(model)} has no generation" }
+  }
 }
 
 fn check_unprotected(fleet: Fleet, model: Text, settings: Settings) {
@@ -239,7 +266,7 @@ fn check_unprotected(fleet: Fleet, model: Text, settings: Settings) {
 // Of several clashes, it names the first in the order of the lists, which a compaction can't
 // change.
 fn check_not_required(fleet: Fleet, model: Text, patterns: Patterns) {
-  for number in 1..=fleet.last_number(model) {
+  for number in fleet.last_dropped(model) + 1..=fleet.last_number(model) {
     generation = find_generation(fleet, model, number)
     if not generation.is_retired and first_protected(patterns, generation.settings) is some(name) {
       fail Refusal { message: "can't protect {shown(name)}: {title(model, number)} sets it" }

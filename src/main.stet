@@ -52,7 +52,8 @@ type Command =
   | pin(device: input.Utf8Name, settings: input.SomeSettings)
   | unpin(device: input.Utf8Name, names: input.SomeNames)  // remove a device's pins
   | exceptions(model: input.Name?)  // list the protected settings and the pins
-  | compact  // drop replaced reports from the log now, which otherwise happens as it grows
+  | drop(model: input.Utf8Name)  // remove a model that has no active generation, and its devices
+  | compact  // free the log of replaced reports and dropped models now, as happens when it grows
 
 Options is cli.Cli { store as "STORE", command as "COMMAND" }
 
@@ -93,6 +94,7 @@ fn run(db: Store, command: Command) -> Text {
     :pin(device, settings) => commands.pin(db, device, input.parse_settings(settings))
     :unpin(device, names) => commands.unpin(db, device, input.parse_names(names))
     :exceptions(model) => commands.exceptions(db, model)
+    :drop(model) => commands.drop(db, model)
     :compact => commands.compact(db)
   }
 }

@@ -61,6 +61,16 @@ pub fn moved_line(device: Str, old_model: Str, new_model: Str, pin_count: Int) -
   "{shown(device)}: model changed from {shown(old_model)} to {shown(new_model)}{unpinned}\n"
 }
 
+pub fn dropped_line(model: Str, generation_count: Int, device_count: Int) -> Text {
+  counts = "{counted(generation_count, "generation")}, {counted(device_count, "device")}"
+  "{shown(model)} is dropped: {counts}\n"
+}
+
+// `with_noun` would write 1,200, which is easy to misread where a comma also separates the counts.
+fn counted(count: Int, noun: Str) -> Text {
+  if count == 1 { "1 {noun}" } else { "{count} {noun}s" }
+}
+
 pub fn plan_lines(steps: Plan, running: Settings, pins: Settings) -> Text {
   var lines = ""
   for name in steps.keys().sorted() {

@@ -53,3 +53,5 @@ test "every character is printed so that it can be seen, and reads back" {
 fn is_blank_on_screen(c: Char) -> Bool {
   c.is_space() or c.is_unsafe_to_print() or unicode.is_default_ignorable(c)
 }
+
+expect dropped_line("PX", 0, 1200) == "PX is dropped: 0 generations, 1200 devices\n"

@@ -41,7 +41,7 @@ pub fn change<E>(db: Store, decide: fn(Fleet) -> Event? fails E) -> Fleet {
   run_locked(db, :when_due, decide)
 }
 
-// Rewrites the log without the reports that later ones have replaced.
+// Rewrites the log without the dropped models, or the reports that later ones have replaced.
 pub fn compact(db: Store) {
   check_exists(db.folder)
   _ = run_locked(db, :now, _ => none)
