@@ -1066,6 +1066,15 @@ test "any series of commands on a fleet with exceptions agrees with a plain vers
   scenarios.run(main, autostart: false, () => check_against_plain(settled_fleet + moves))
 }
 
+// Random series seldom retire all of a model's generations and then drop it.
+test "any series of commands after a drop agrees with a plain version" (moves: Moves) {
+  set_time_limit(120s)
+  dropping: List<Move> = [:run(:retire(:px, 1)), :run(:drop(:px))]
+  half = moves.size / 2
+  series = settled_fleet + dropping + moves[..half] + [:run(:compact)] + moves[half..]
+  scenarios.run(main, autostart: false, () => check_against_plain(series))
+}
+
 // Random series seldom have many generations, or a load that mixes new, moved and settled devices.
 test "a long series with a mixed load agrees with a plain version" {
   var moves = List<Move>()

@@ -45,6 +45,7 @@ pub type Request =
   | unprotect(Pump, Patterns)
   | pin(Site, Config)
   | unpin(Site, Choice)
+  | drop(Pump)
   | compact
 
 pub type Question =
@@ -99,6 +100,7 @@ pub fn Request.arguments(self) -> Text {
     :unprotect(pump, patterns) => "unprotect {pump.text}{as_words(texts(patterns))}"
     :pin(site, config) => "pin '{site.text}'{as_arguments(config)}"
     :unpin(site, choice) => "unpin '{site.text}'{as_words(chosen(setting_names, choice))}"
+    :drop(pump) => "drop {pump.text}"
     :compact => "compact"
   }
 }
@@ -124,6 +126,7 @@ data Baseline { pump: Pump, number: Int, config: Config, is_retired: Bool = fals
 
 pub type PlainStore {
   baselines: List<Baseline> = [],
+  ever_approved: List<Pump> = [],
   readings: Map<Site, Reading> = Map(),
   pins: [Config; 3] = [blank; 3],
   protected: Set<(Pump, Pattern)> = Set(),
@@ -156,6 +159,7 @@ pub fn PlainStore.run(edit self, request: Request) -> CommandResult {
     :unprotect(pump, patterns) => @change_patterns(pump, patterns, is_adding: false)
     :pin(site, config) => @pin(site, config)
     :unpin(site, choice) => @unpin(site, choice)
+    :drop(pump) => @drop(pump)
     :compact => printed("the store is compacted\n")
   }
 }
@@ -171,10 +175,11 @@ fn PlainStore.approve(edit self, pump: Pump, config: Config) -> CommandResult {
 
   newest = @baselines.last_where(baseline => baseline.pump == pump)
   if not (newest is some(same) and same.config == config and not same.is_retired) {
-    @baselines.push(Baseline { pump, number: @count(pump) + 1, config })
+    @ever_approved.push(pump)
+    @baselines.push(Baseline { pump, number: @last_number(pump), config })
   }
 
-  printed("{pump.text} generation {@count(pump)} is approved\n")
+  printed("{pump.text} generation {@last_number(pump)} is approved\n")
 }
 
 fn PlainStore.load(edit self, readings: [Reading]) -> CommandResult {
@@ -285,6 +290,26 @@ fn PlainStore.unpin(edit self, site: Site, choice: Choice) -> CommandResult {
   printed(@pin_list(site))
 }
 
+fn PlainStore.drop(edit self, pump: Pump) -> CommandResult {
+  baselines = @baselines.filter(baseline => baseline.pump == pump)
+  readings = @readings_of(pump)
+  if baselines.is_empty() and readings.is_empty() { return refused("there's no model {pump.text}") }
+  if baselines.first_where(baseline => not baseline.is_retired) is some(active) {
+    return refused("can't drop {pump.text}: generation {active.number} is active")
+  }
+
+  @baselines.retain(baseline => baseline.pump != pump)
+  for pattern in Pattern.all { @protected.swap_remove((pump, pattern)) }
+  for reading in readings {
+    _ = @readings.swap_remove(reading.site)
+    @pins[Int(reading.site)] = blank
+  }
+
+  generations = if baselines.size == 1 { "1 generation" } else { "{baselines.size} generations" }
+  devices = if readings.size == 1 { "1 device" } else { "{readings.size} devices" }
+  printed("{pump.text} is dropped: {generations}, {devices}\n")
+}
+
 fn PlainStore.pin_count(self, site: Site) -> Int { given_settings(@pins[Int(site)]).size }
 
 fn PlainStore.pin_list(self, site: Site) -> Text {
@@ -295,12 +320,12 @@ fn PlainStore.line_end(self, site: Site, word: Str) -> Text {
   if @pin_count(site) == 0 { "\n" } else { ", {@pin_count(site)} {word}\n" }
 }
 
-// Every way of looking at the store, including at the first generation that a model doesn't have.
+// Every way of looking at the store, including at dropped generations and at the next one.
 pub fn PlainStore.questions(self) -> List<Question> {
   var questions: List<Question> = [:generations(none), :matches(none), :exceptions(none)]
   for pump in Pump.all {
     questions.append([:generations(pump), :matches(pump), :exceptions(pump)])
-    for number in 1..=@count(pump) + 1 { questions.push(:show(pump, number)) }
+    for number in 1..=@last_number(pump) + 1 { questions.push(:show(pump, number)) }
   }
 
   for site in Site.all { questions.push(:plan(site)) }
@@ -339,6 +364,8 @@ fn PlainStore.list(self, only: Pump?, lines: fn(Pump) -> List<Text>) -> CommandR
 }
 
 fn PlainStore.count(self, pump: Pump) -> Int { @baselines.count(baseline => baseline.pump == pump) }
+
+fn PlainStore.last_number(self, pump: Pump) -> Int { @ever_approved.count(other => other == pump) }
 
 fn PlainStore.find(self, pump: Pump, number: Int) -> Int? {
   @baselines.find_where(baseline => baseline.pump == pump and baseline.number == number)
