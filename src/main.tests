@@ -764,7 +764,8 @@ fn all_views() -> List<(Int, Text)> {
 }
 
 // Runs a command that changes the store under each fault, and checks that what it says is so.
-fn check_says_what_happened(command: Str) {
+// `repeat_exit_code` is what it exits with if it's run again after it was saved.
+fn check_says_what_happened(command: Str, repeat_exit_code: Int = 0) {
   before = all_views()
   ended = simulate(() => run_command(command))
   says_done = ended.exit_code == 0
@@ -773,7 +774,7 @@ fn check_says_what_happened(command: Str) {
   if says_done { power_loss() }
   now = all_views()
 
-  expect run_command(command).exit_code == 0
+  expect run_command(command).exit_code == if now == before { 0 } else { repeat_exit_code }
   after = all_views()
   expect after != before
 
@@ -1000,6 +1001,67 @@ test "a compaction frees what a dropped model held" {
     _ = ask("compact")
     expect not held.any(word => saved_bytes().contains(word))
   })
+}
+
+test "whatever fails, a model is dropped whole or not at all" {
+  set_time_limit(120s)
+  with_discontinued(() => check_all_or_nothing("db drop px", reads: views))
+}
+
+test "whatever fails, a drop that was confirmed survives a power cut, and frees no number" {
+  set_time_limit(120s)
+  with_discontinued(() => {
+    check_says_what_happened("db drop px", repeat_exit_code: 1)
+    expect ask("approve px rpm=1") == "px generation 3 is approved\n"
+  })
+}
+
+test "whatever fails during a compaction, a dropped model stays dropped, and keeps its numbers" {
+  set_time_limit(120s)
+  with_discontinued(() => {
+    _ = ask("drop px")
+    before = all_views()
+    simulate(() => { _ = run_command("db compact") })
+    power_loss()
+    expect all_views() == before
+    expect run_command("db approve px rpm=1").stdout == "px generation 3 is approved\n"
+  })
+}
+
+// A store that dropping the model with the long name will compact.
+fn with_compacting_drop(scene: fn()) {
+  scenarios.run(() => run_command_line(small_compaction_bytes), autostart: false, () => {
+    expect run_command("db init").exit_code == 0
+    _ = ask("report {long_name} well rpm=scrapped")
+    expect saved_bytes().contains("scrapped")
+    scene()
+  })
+}
+
+test "a drop that makes the log grow enough frees its own model's space" {
+  with_compacting_drop(() => {
+    _ = ask("drop {long_name}")
+    expect not saved_bytes().contains("scrapped")
+  })
+}
+
+test "whatever fails, a drop that compacts the log says truly whether it saved" {
+  set_time_limit(120s)
+  with_compacting_drop(() => check_says_what_happened("db drop {long_name}", repeat_exit_code: 1))
+}
+
+test "a drop can run beside a command that needs the model, or would keep it alive" {
+  set_time_limit(120s)
+  other = each(
+    "approve px rpm=9",
+    "report px tank",
+    "report qx well",
+    "pin well level=1",
+    "protect px level",
+    "drop px",
+    "compact",
+  )
+  with_discontinued(() => check_concurrent("db drop px", "db {other}", reads: views))
 }
 
 type Move = run(plain.Request) | power_cut

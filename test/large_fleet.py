@@ -1,6 +1,6 @@
 #!/usr/bin/env python3
 """Loads a large fleet into the built program several times, and checks its matches, with and
-without protected settings and pins."""
+without protected settings and pins. Then it drops a model."""
 import json
 import os
 import random
@@ -89,3 +89,15 @@ ask("compact")
 assert [ask(*view) for view in views] == before, "a compaction changed an answer"
 
 assert ask("approve", "model0", "rpm=1") == f"model0 generation {GENERATIONS + 1} is approved\n"
+
+# Dropping one of the models frees its share of the space, and leaves the others as they were.
+for number in history["model3"]:
+    ask("retire", "model3", str(number))
+views = [[view, f"model{n}"] for view in ["generations", "exceptions", "matches"] for n in range(3)]
+before, full_size = [ask(*view) for view in views], store_size()
+assert ask("drop", "model3") == f"model3 is dropped: {GENERATIONS} generations, {DEVICES // MODELS} devices\n"
+assert [ask(*view) for view in views] == before, "a drop changed another model's answer"
+ask("compact")
+assert store_size() < 0.8 * full_size, "a compaction didn't free a dropped model's space"
+assert ask("matches") == "".join(before[-3:])
+assert ask("approve", "model3", "rpm=1") == f"model3 generation {GENERATIONS + 1} is approved\n"
