@@ -204,7 +204,12 @@ pub fn exceptions(db: Store, only_model: Text?) -> Text {
 
 pub fn drop(db: Store, model: Text) -> Text {
   claim if succeeds {
-    last store.change returned saved and not saved.has_model(model)
+    last store.change returned saved
+      and saved.generation_count(model) == 0
+      and saved.patterns(model).is_empty()
+      and every device: Text {
+        not (saved.latest_report(device) is some(left) and left.model == model)
+      }
   }
 
   var answer = ""

@@ -409,10 +409,78 @@ pub fn Fleet.drop(edit self, model: Text, last_number: Size) -> Bool {
 
   if not @can_drop(model, last_number) { return false }
   id = @models.find_or_add_by(model, _ => Model { name: model })
-  for device in @device_models.remove_owner(id) { _ = @devices.remove(device) }
-  for generation in @models.at(id).generations { _ = @generations.remove(generation) }
+  remove_devices(edit @devices, @device_models.remove_owner(id))
+  remove_generations(edit @generations, @models.at(id).generations)
   @models.at(id) = Model { name: model, last_dropped: last_number }
   true
+}
+
+fn remove_devices(edit devices: NamedIdMap<Text, Device>, ids: [Id<Device>]) {
+  claim is_without(old devices, ids, devices)
+
+  for done, id in ids {
+    invariant is_without(old devices, ids[..done], devices)
+
+    _ = devices.remove(id)
+  }
+}
+
+spec fn is_without(
+  before: NamedIdMap<Text, Device>,
+  ids: [Id<Device>],
+  after: NamedIdMap<Text, Device>,
+) -> Bool {
+  every id: Id<Device> {
+    if ids.has(id) {
+      not after.has(id)
+    } else {
+      after.has(id) == before.has(id) and identical(after.get(id), before.get(id))
+    }
+  }
+    and every name: Text {
+      after.find(name)
+        == if before.find(name) is some(id) and ids.has(id) { none } else { before.find(name) }
+    }
+}
+
+fn remove_generations(edit generations: IdMap<Generation>, ids: [Id<Generation>]) {
+  claim every id: Id<Generation> {
+    ids.has(id) or identical(generations.get(id), (old generations).get(id))
+  }
+
+  for id in ids { _ = generations.remove(id) }
+}
+
+// Dropping a model changes no answer about another, or about a device that isn't its own.
+pub proof fn drop_changes_no_other_answer(
+  before: Fleet,
+  after: Fleet,
+  dropped: Text,
+  last_number: Int,
+  model: Text,
+  device: Text,
+) {
+  require drops_model(before, after, dropped, last_number), model != dropped
+  require before.latest_report(device) is some(report) and report.model == model
+  claim after.nearest(device) == before.nearest(device)
+  claim after.plan_for(device) == before.plan_for(device)
+}
+
+// It leaves the lists of models and devices too with nothing of that model, and all of the others.
+pub proof fn drop_changes_no_other_list(
+  before: Fleet,
+  after: Fleet,
+  dropped: Text,
+  last_number: Int,
+  model: Text,
+) {
+  require drops_model(before, after, dropped, last_number)
+  claim after.has_model(model) == (model != dropped and before.has_model(model))
+  claim model == dropped or after.device_names(model) == before.device_names(model)
+
+  if model != dropped {
+    same_members_sorted(after.device_names(model), before.device_names(model), (a, b) => a < b)
+  }
 }
 
 spec fn Fleet.required(self, device: Text, generation: Generation, name: Text) -> Text? {

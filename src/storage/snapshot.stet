@@ -25,9 +25,9 @@ internal fn write(fleet: Fleet, put: fn(Event)) -> Written {
 
     spec start = Progress { models: models[..done], model }
     last_dropped = fleet.last_dropped(model)
-    if last_dropped > 0 {
-      emit(edit written, :dropped(Removal { model, last_number: last_dropped }), put)
-    }
+    removal = Removal { model, last_number: last_dropped }
+    proof removal_advances(fleet, start, removal)
+    if last_dropped > 0 { emit(edit written, :dropped(removal), put) }
 
     last = fleet.last_number(model)
     for number in last_dropped + 1..last + 1 {
@@ -84,6 +84,7 @@ internal fn write(fleet: Fleet, put: fn(Event)) -> Written {
 pub proof fn gives_same_answers(fleet: Fleet, rebuilt: Fleet, model: Text, device: Text) {
   require is_same_fleet(fleet, rebuilt)
   claim rebuilt.has_model(model) == fleet.has_model(model)
+  claim rebuilt.last_number(model) == fleet.last_number(model)
   claim rebuilt.model_names() == fleet.model_names()
   claim rebuilt.device_names(model) == fleet.device_names(model)
   claim rebuilt.nearest(device) == fleet.nearest(device)
@@ -159,10 +160,12 @@ spec fn has_generations(
   approvals: Int,
   retirements: Int,
 ) -> Bool {
-  other.last_number(model) == approvals and every number in 1..=approvals {
-    fleet.generation(model, number) is some(was)
-      and other.generation(model, number) is some(now)
-      and identical(now.settings, was.settings)
-      and now.is_retired == (was.is_retired and number <= retirements)
-  }
+  other.last_number(model) == approvals
+    and other.last_dropped(model) == min(fleet.last_dropped(model), approvals)
+    and every number in fleet.last_dropped(model) + 1..=approvals {
+      fleet.generation(model, number) is some(was)
+        and other.generation(model, number) is some(now)
+        and identical(now.settings, was.settings)
+        and now.is_retired == (was.is_retired and number <= retirements)
+    }
 }

@@ -96,6 +96,13 @@ spec fn skips(fleet: Fleet, from: Progress, to: Progress) -> Bool {
   }
 }
 
+proof fn removal_advances(fleet: Fleet, from: Progress, removal: Removal) {
+  require not from.models.has(removal.model)
+  require from == Progress { models: from.models, model: removal.model }
+  require removal.last_number == fleet.last_dropped(removal.model)
+  claim advances(fleet, from, :dropped(removal), from.after(removal.last_number))
+}
+
 proof fn approval_advances(fleet: Fleet, from: Progress, approval: Approval) {
   require not from.models.has(approval.model), from.model == approval.model, not from.has_patterns
   require from.approvals == approval.number - 1, from.retirements == approval.number - 1
@@ -165,7 +172,7 @@ proof fn model_is_done(fleet: Fleet, from: Progress, to: Progress) {
 }
 
 proof fn all_is_done(fleet: Fleet, progress: Progress) {
-  require progress == Progress { models: fleet.model_names() }
+  require progress == Progress { models: fleet.remembered_models() }
   claim every part: Fleet {
     if is_part(fleet, part, progress) { is_same_fleet(fleet, part) }
   }
