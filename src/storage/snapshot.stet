@@ -53,7 +53,6 @@ internal fn write(fleet: Fleet, put: fn(Event)) -> Written {
     }
 
     spec protected = Progress { ..start.after(last), has_patterns: true }
-    prove has_written(written, fleet, protected)
     devices = fleet.device_names(model)
     for at, device in devices {
       invariant has_written(written, fleet, protected.with_devices(devices[..at], devices[..at]))
