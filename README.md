@@ -44,6 +44,16 @@ say what it should run, whatever its generation says. Quote a `*`, so that the s
       set cutoff=9 (missing)
       set rpm=1200 (now 1400) [pinned]
 
+Once all of a model's generations are retired, it can be dropped, with its devices. If its name is
+used again, its numbers go on from the last one, so that no number ever means two baselines.
+
+    $ baselines db retire PX-200 2
+    PX-200 generation 2 is retired
+    $ baselines db drop PX-200
+    PX-200 is dropped: 2 generations, 2 devices
+    $ baselines db approve PX-200 rpm=1600
+    PX-200 generation 3 is approved
+
 | Command | What it does |
 |-|-|
 | `init` | Makes an empty store, unless there is one. No other command does. |
@@ -60,16 +70,20 @@ say what it should run, whatever its generation says. Quote a `*`, so that the s
 | `pin DEVICE NAME=VALUE...` | Says what one device should run. |
 | `unpin DEVICE NAME...` | Removes those pins. |
 | `exceptions [MODEL]` | Lists the patterns and the pins. |
-| `compact` | Drops replaced reports from the log now. That also happens as the log grows. |
+| `drop MODEL` | Removes a model that has no active generation, with its patterns, its devices and their pins. |
+| `compact` | Frees the log of replaced reports and dropped models now. That also happens as the log grows. |
 
 It exits with 1 if it refuses a request, 2 for malformed input, 3 if the store can't be used, and 4
 if the work was done but the answer couldn't be printed. Commands take turns, and one that was cut
-off can be run again. To back up a store, copy its whole folder while no command is running.
+off can be run again, though a `drop` that had been saved then says that there's no such model. To
+back up a store, copy its whole folder while no command is running.
 
 Every command reads the whole store into memory. With 100,000 devices of 50 settings each, and 20
 active generations for each model, `plan` takes under a second, `matches` 2 seconds and `load`
 3 seconds, in 0.6 to 1.9 GB of memory. Twenty patterns add little by themselves. If each device also
 reports twenty settings that they cover, `matches` takes 3.5 seconds and `load` 6, in 1.1 to 3.3 GB.
+Dropping half of those devices takes under a second, but commands still read them until the log is
+compacted.
 
 ## Limits
 - Reads may fail on a full or read-only disk. A read writes to the store's folder, to confirm that
@@ -77,7 +91,9 @@ reports twenty settings that they cover, `matches` takes 3.5 seconds and `load` 
   a copy of the log.
 - A store that's restored from an older backup, or made again by `init` after its logs were deleted,
   reuses the generation numbers that it lost.
-- A build from before patterns and pins can't open a store whose log has any.
+- A build from before patterns and pins can't open a store whose log has any. One from before `drop`
+  can't open a store in which a model was dropped, unless it never had a generation and the log has
+  been compacted since.
 
 ## What's proved
 - A match is to a generation of the device's own model that isn't retired. No other is closer, ties
@@ -92,15 +108,22 @@ reports twenty settings that they cover, `matches` takes 3.5 seconds and `load` 
 - The fleet's lists of models and devices are complete and in order, with nothing twice.
 - An event does just what it says, whether a command makes it or the log replays it. An approval
   takes the model's next number, a retirement marks one generation, and a report replaces one
-  device's, and drops its pins just if its model changes. The other two replace one model's patterns
-  or one device's pins. None of them removes a generation, changes its settings or brings it out of
-  retirement. An event is refused only if its number doesn't fit, if it lacks the generation or the
-  device that it needs, or if it would leave a required setting protected. It then changes nothing.
+  device's, and drops its pins just if its model changes. Two more replace one model's patterns or
+  one device's pins. A drop removes one model's generations, patterns, devices and pins, and keeps its
+  last number. An event is refused only if its number doesn't fit, if it lacks the generation or the
+  device that it needs, if it would leave a required setting protected, or if it would drop an active
+  generation. It then changes nothing.
+- No event changes a generation's settings, brings it out of retirement or lowers a model's last
+  number. Only a drop removes a generation, never an active one, and its number never names another.
+- A drop leaves every other model with the same generations, patterns and devices, and those devices
+  with the same reports, pins, matches and plans.
 - When `approve`, `retire`, `report`, `load`, `protect`, `unprotect`, `pin` or `unpin` succeeds, the
-  fleet that it answers from has what was asked for. A command writes at most one record to the log,
-  which is the event that it applied, and the other commands add none.
+  fleet that it answers from has what was asked for. When `drop` does, the model has no generation,
+  pattern or device. A command writes at most one record to the log, which is the event that it
+  applied, and the other commands add none.
 - The events that a compaction lists are all accepted by an empty fleet, and give it the same
-  models, generations, devices, patterns, pins, matches and plans.
+  models, generations, devices, patterns, pins, matches and plans, and the same last numbers, even
+  for models that were dropped.
 - Nothing but help is printed on standard output until the log has confirmed that all of its records
   are on disk, and a refusal that has opened the log waits for that too. That relies on the log
   library's own proofs, and on a disk that keeps what it syncs.
@@ -112,11 +135,13 @@ reports twenty settings that they cover, `matches` takes 3.5 seconds and `load` 
 ## What's only tested
 - That the log hands back every record after a crash, and that a compaction's events are written and
   take the old log's place. So it's only tested that numbers aren't reused and settings don't change
-  across either, that patterns and pins survive both, and that a command happens whole or not at all.
-  The tests simulate kills, power cuts, failing disks and simultaneous commands, both in `compact`
-  and in the compaction that happens as the log grows, whose size they lower. They check that a
-  command's exit code and message say truly whether it saved, and damage each byte of a small log. A
-  script also kills the real program.
+  across either, that patterns and pins survive both, that a dropped model stays dropped, and that a
+  command happens whole or not at all. The tests simulate kills, power cuts, failing disks and
+  simultaneous commands, both in `compact` and in the compaction that happens as the log grows, whose
+  size they lower. They check that a command's exit code and message say truly whether it saved, and
+  damage each byte of a small log. A script also kills the real program.
+- The counts that `drop` gives, that it's refused just for an unknown or a live model, which
+  generation it then names, and that a compaction frees the space.
 - That `protect`, `unprotect`, `pin` and `unpin` leave the rest of their list alone, that a command is
   refused for a clash just when there is one, and which clash it names.
 - That commands take turns, and that a compaction is given the current fleet, and writes it once.
@@ -127,7 +152,8 @@ reports twenty settings that they cover, `matches` takes 3.5 seconds and `load` 
   plain version of the spec: each one's whole answer, and after each, all that `generations`, `show`,
   `matches`, `plan` and `exceptions` print. Malformed input has examples of its own and random bytes,
   and quoting has random text and every character. A script checks a large fleet's matches, with and
-  without patterns and pins, and that a compaction leaves them as they were.
+  without patterns and pins, and that a compaction, or dropping another model, leaves them as they
+  were.
 
 Each time the store is opened, the log's checksums and the order of its generation numbers are
 checked, and so is each event for a clash. If any is wrong, the command stops. The exception is a bad
