@@ -96,50 +96,60 @@ compacted.
   been compacted since.
 
 ## What's proved
-- A match is to a generation of the device's own model that isn't retired. No other is closer, ties
-  go to the newer one, and a device has a match whenever its model has such a generation.
+A command rebuilds the fleet in memory from the log, and saves its change there as one *event*. The
+rules about matches and changes are proved of that fleet. Rebuilding it from the files, reading your
+input and printing the answer are only tested.
+
+Matches and plans:
+- A match is to an active generation of the device's own model. No other is closer, and ties go to
+  the newer one. A device has a match whenever its model has an active generation.
 - A plan has a step for each setting that differs and for no other, and following it leaves none
-  that differs. That's against the matched generation with the device's pins laid over it, leaving
-  out protected settings. The match's distance is the number of those steps.
+  that differs. The match's distance is the number of those steps. Pins take the place of the
+  generation's values, and protected settings don't count.
 - No plan sets or removes a protected setting, and following one leaves every pinned setting at its
   pinned value.
 - A setting that an active generation or a pin requires is never protected. A pattern covers just
   its own name or, if it ends in `*`, the names that begin with the text before that.
 - The fleet's lists of models and devices are complete and in order, with nothing twice.
-- An event does just what it says, whether a command makes it or the log replays it. An approval
-  takes the model's next number, a retirement marks one generation, and a report replaces one
-  device's, and drops its pins just if its model changes. Two more replace one model's patterns or
-  one device's pins. A drop removes one model's generations, patterns, devices and pins, and keeps its
-  last number. An event is refused only if its number doesn't fit, if it lacks the generation or the
-  device that it needs, if it would leave a required setting protected, or if it would drop an active
-  generation. It then changes nothing.
-- No event changes a generation's settings, brings it out of retirement or lowers a model's last
-  number. Only a drop removes a generation, never an active one, and its number never names another.
+
+Changes:
+- Each event does just this, whether it's new or read back from the log:
+  - An approval adds a generation with the model's next number.
+  - A retirement marks one generation as retired.
+  - A report replaces a device's last one, and removes its pins only if its model changes.
+  - A change of patterns or pins replaces one model's patterns or one device's pins.
+  - A drop removes one model's generations, patterns, devices and pins, and keeps its last number.
+- An event is refused only if its number is wrong, its generation or device is missing, or it would
+  leave a required setting protected or drop an active generation. It then changes nothing. A
+  command makes its own checks first, and those are only tested.
+- No event changes a generation's settings, brings it out of retirement or reuses its number. Only
+  a drop removes a generation, and never an active one.
 - A drop leaves every other model with the same generations, patterns and devices, and those devices
   with the same reports, pins, matches and plans.
-- When `approve`, `retire`, `report`, `load`, `protect`, `unprotect`, `pin` or `unpin` succeeds, the
-  fleet that it answers from has what was asked for. When `drop` does, the model has no generation,
-  pattern or device. A command writes at most one record to the log, which is the event that it
-  applied, and the other commands add none.
-- The events that a compaction lists are all accepted by an empty fleet, and give it the same
-  models, generations, devices, patterns, pins, matches and plans, and the same last numbers, even
-  for models that were dropped.
-- Nothing but help is printed on standard output until the log has confirmed that all of its records
-  are on disk, and a refusal that has opened the log waits for that too. That relies on the log
-  library's own proofs, and on a disk that keeps what it syncs.
-- A command is never refused, and never fails with "nothing was saved", once the log has taken its
-  record. An event that the log didn't take isn't applied. Only `compact` fails with "the log
-  couldn't be rewritten".
-- A command that opens the log also runs the task that closes it, unless it's killed or panics.
+- When a command that changes the fleet succeeds, the fleet has what was asked for. After `drop`,
+  the model has no generation, pattern or device. That a command asks for no more is only tested.
+- The events that a compaction lists rebuild the same models, generations, devices, patterns, pins,
+  matches and plans. They keep each model's last number too, even if it was dropped.
+
+Saving:
+- A command saves at most one event, which is the one that it applied. `init`, `compact` and the
+  commands that only read save none.
+- No answer is printed until the log has confirmed that all of its events are on disk. A refusal
+  that depends on the store waits for that too. This relies on the log library's own proofs, and on
+  a disk that keeps what it syncs.
+- Once the log has taken a command's event, the command is never refused, and never fails with
+  "nothing was saved". An event that the log didn't take isn't applied.
+- Only `compact` fails with "the log couldn't be rewritten".
+- A command that opens the log also runs the step that closes it, unless it's killed or panics.
 
 ## What's only tested
-- That the log hands back every record after a crash, and that a compaction's events are written and
-  take the old log's place. So it's only tested that numbers aren't reused and settings don't change
-  across either, that patterns and pins survive both, that a dropped model stays dropped, and that a
-  command happens whole or not at all. The tests simulate kills, power cuts, failing disks and
-  simultaneous commands, both in `compact` and in the compaction that happens as the log grows, whose
-  size they lower. They check that a command's exit code and message say truly whether it saved, and
-  damage each byte of a small log. A script also kills the real program.
+- That each command starts from all that was saved, even after a crash, and that a compaction's
+  events are written and take the old log's place. So from one command to the next, it's only tested
+  that numbers aren't reused, that settings, patterns and pins are kept, that a dropped model stays
+  dropped, and that a command happens whole or not at all. The tests simulate kills, power cuts,
+  failing disks and simultaneous commands, both in `compact` and in the compaction that happens as
+  the log grows, whose size they lower. They check that a command's exit code and message say truly
+  whether it saved, and damage each byte of a small log. A script also kills the real program.
 - The counts that `drop` gives, that it's refused just for an unknown or a live model, which
   generation it then names, and that a compaction frees the space.
 - That `protect`, `unprotect`, `pin` and `unpin` leave the rest of their list alone, that a command is
@@ -158,8 +168,9 @@ compacted.
 Each time the store is opened, the log's checksums and the order of its generation numbers are
 checked, and so is each event for a clash. If any is wrong, the command stops. The exception is a bad
 last record whose command never finished, which is taken for an unfinished write and dropped. A
-confirmed record can only pass for one if the disk also failed to keep log.end, which notes the log's
-length.
+confirmed record can only pass for one if log.end, which notes the log's length, is lost too. Without
+log.end, a log that was cut short can also open with no warning, and lack any number of its last
+records. REVIEWS.md has an open bug: logs that are both cut to nothing open as a new store.
 
 ## Layout
 - src/matching has the fleet and the rules, and can do no I/O.
