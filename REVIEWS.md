@@ -60,3 +60,75 @@ Each of these was seen. The first three are gaps that README.md or NOTES.md name
 - Malformed `load` lines and arguments, and loading from pipes and links.
 - A million devices, 300,000 models, a report of a million settings, a 1.2 GB load and 1,000
   patterns. The slowest command took 12 seconds: `matches` on 100,000 devices with those patterns.
+
+## 2027-01-07, at 755563e (a second look at the same code)
+
+### Bugs
+**1. The bug above is still open, and is wider than emptied logs. It can give no warning at all.**
+
+    $ baselines db init
+    $ baselines db approve PX rpm=1400
+    PX generation 1 is approved
+    $ baselines db report PX well-7 rpm=1400
+    $ truncate -s 15 db/log.0; rm db/log.1    # log.end is left as it was
+    $ baselines db matches
+    $ baselines db approve PX rpm=900
+    PX generation 1 is approved
+
+- The right answer: exit 3, for the reasons above. With log.1 left alone, the same cut is refused as
+  "cut short".
+- What it did: `matches` printed nothing, even on standard error, exited with 0 and deleted log.end.
+- The store also opens as empty if log.0 has any size from 0 to 16 bytes while log.1 is missing or
+  has 0 or 1, and if both have 15. Only where log.0 is under 15 bytes does it say that it made a new
+  log. After a `compact`, it takes a live log of 0 or 1 bytes, with the other as short or missing.
+- A case to keep working: a power cut during `compact` can leave both logs empty in a store that has
+  never held anything, and that store rightly opens.
+
+**2. (Minor) An automatic compaction doesn't free a dropped model's space. The next command does.**
+
+    $ fleet() { seq 100000 | sed "s/.*/{\"device\": \"$1-&\", \"model\": \"$1\", \"settings\": {\"note\": \"$2\"}}/"; }
+    $ baselines db init
+    $ fleet PX scrapped | baselines db load - > /dev/null
+    $ baselines db drop PX
+    $ fleet QX live | baselines db load - > /dev/null    # this compacts the log
+    $ wc -c db/log.0 db/log.1
+     5242880 db/log.0
+     4863072 db/log.1
+    $ grep -ao scrapped db/log.0 | wc -l
+    99999
+
+- The right answer: only the new log's 4.9 MB is left, with nothing of PX's reports. NOTES.md says
+  that the next compaction frees the space, and keeps only a dropped model's name and last number.
+- What it did: it kept the whole old log beside the new one, in every run at the real size of 4 MiB
+  or more. One `load` said that the log "went from 90 MB to 31 MB", and left 128 MB in the folder.
+  A backup that's taken then has the dropped reports too.
+- No answer was wrong. Any later command frees the space, even a read, and `compact` frees it at
+  once, as the ticket asks.
+
+### For the owner to decide
+The six above still stand. These were seen too.
+1. **A forgotten name is taken from the first setting.** `approve rpm=1400 mode=auto` approves a
+   generation of the model `"rpm=1400"`, and `report PX rpm=1400 mode=auto` adds a device of that
+   name. The answers do show it. But the only way to be rid of that device, while PX is live, is to
+   report it under a spare model and drop that. Should a model or device with `=` be refused?
+2. **A plan can have a step whose two values look the same.** With `é` as one character in the
+   generation, and as `e` and an accent in the report, it prints `set site=café (now café)`. A
+   trailing blank Braille cell (U+2800) isn't quoted either. Should those be escaped?
+3. **The store's files are private to whoever made them** (mode 0600, even with a umask of 002).
+   README.md doesn't say so, and it matters if a second engineer or a backup account needs them.
+
+### What else was tried, and found sound
+- About 99,000 power cuts in 19,000 random commands, made by recording the built program's writes and
+  syncs, and losing or tearing what wasn't synced. They followed kills and other power cuts, and
+  included automatic compactions at the real size. Nothing confirmed was lost, and no command was
+  half done. Over half also checked each model's next number. No real disk lost power.
+- 1,331 folders that mix the three files from different times, as an interrupted backup or restore
+  would, and 6,480 with both logs cut. Apart from bug 1, each was refused, warned that the log had
+  been replaced, or was no older than its log.end (or its oldest file, if it had none).
+- Syncs that take 7 and 35 seconds, signals while reading input or waiting for a turn, a folder
+  swapped under waiting commands, too few file handles, and someone else's log.0 or log.1.
+- Every Unicode character as an argument (only 128 private-use ones, U+10FE80 to U+10FEFF, are
+  refused), names that look like options, odd paths, and JSON with a BOM, CR LF, UTF-16 or half a
+  surrogate pair.
+- 400,000 devices moved between models and dropped (3 seconds a command), and 100,000 devices with
+  3,000 generations: `load` took 6 seconds with 10 of them active, and 39 with 300.
