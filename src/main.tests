@@ -4,7 +4,7 @@ import json
 import storage/events { Approval, Event, Retirement }
 import server/scenarios {
   CommandResult, check_all_or_nothing, check_concurrent, count_writes_containing, main_host,
-  power_loss, read_file_bytes, run_command, set_disk_fault, write_file,
+  power_loss, read_file_bytes, remove_file, run_command, set_disk_fault, write_file,
 }
 import ./output
 import ./plain { PlainStore, Reading }
@@ -576,6 +576,49 @@ test "a log with good checksums stops the store if its events don't fit together
       expect refused.exit_code == 3
         and refused.stdout == ""
         and refused.stderr.contains("can't open the store")
+    }
+  })
+}
+
+// Every file in the store's folder, with its bytes.
+fn store_files() -> Map<Text, List<u8>> {
+  main_host().edit_disk(disk => disk.files.filter((path, _) => path.starts_with("db/")))
+}
+
+// What an accident, or a copy that didn't finish, leaves of a file.
+type Left = nothing | first(Size) | whole
+
+// Replaces the store's files with what's left of those in `sound`.
+fn leave(sound: Map<Text, List<u8>>, log_0: Left, log_1: Left, log_end: Left) {
+  for path, _ in store_files() { remove_file(path) }
+  for (path, left) in [("db/log.0", log_0), ("db/log.1", log_1), ("db/log.end", log_end)] {
+    match left {
+      :nothing => {}
+      :first(size) => write_file(path, sound[path].first_items(size))
+      :whole => write_file(path, sound[path])
+    }
+  }
+}
+
+fn expect_unusable(arguments: Str) {
+  before = store_files()
+  ended = run_command("db {arguments}")
+  expect ended.exit_code == 3 and ended.stdout == ""
+  expect store_files() == before
+}
+
+test "a store that lost its logs doesn't pass for a new one" {
+  with_store(() => {
+    _ = ask("approve PX rpm=1400")
+    sound = store_files()
+    match each("emptied", "one short and one gone", "copied with no room") {
+      "emptied" => leave(sound, :first(0), :first(0), :whole)
+      "one short and one gone" => leave(sound, :first(15), :nothing, :whole)
+      else => leave(sound, :first(0), :first(0), :first(0))
+    }
+
+    for command in ["matches", "approve PX rpm=900", "load -", "drop PX", "compact", "init"] {
+      expect_unusable(command)
     }
   })
 }
