@@ -623,6 +623,113 @@ test "a store that lost its logs doesn't pass for a new one" {
   })
 }
 
+// Each ends with px's generation 1 in a different place: a record of the first log, a snapshot in
+// either log, or just the number that a snapshot keeps of a dropped model.
+table History     | commands: Str                                   | is_in_log_0: Bool {
+  uncompacted     | "approve px a=1,approve px a=2"                 | true
+  compacted       | "approve px a=1,compact"                        | false
+  compacted_twice | "approve px a=1,compact,compact,approve px a=2" | true
+  dropped         | "approve px a=1,retire px 1,drop px,compact"    | false
+}
+
+test "however the logs are cut, a folder that has a log.end never gives out generation 1 again" {
+  set_time_limit(120s)
+  history = each(History.all)
+  spare: Left = each(:nothing, :first(0), :first(1), :first(16), :first(17), :whole)
+  log_end: Left = each(:first(0), :first(5), :whole)
+  with_store(() => {
+    for command in history.commands.split(',') { _ = ask(command) }
+    sound = store_files()
+    live_log = sound[if history.is_in_log_0 { "db/log.0" } else { "db/log.1" }]
+    for size in -1..=live_log.find_or_end(0) {
+      live: Left = if size < 0 { :nothing } else { :first(size) }
+      if history.is_in_log_0 {
+        leave(sound, live, spare, log_end)
+      } else {
+        leave(sound, spare, live, log_end)
+      }
+
+      before = store_files()
+      ended = run_command("db approve px a=new")
+      if ended.exit_code == 0 {
+        expect not ended.stdout.contains("generation 1")
+      } else {
+        expect ended.exit_code == 3 and ended.stdout == "" and store_files() == before
+        if live != :nothing or spare != :nothing { expect_unusable("init") }
+      }
+    }
+  })
+}
+
+test "only init starts a store from the logs that an unfinished init leaves" {
+  (log_0, log_1): (Left, Left) = each(
+    (:first(0), :nothing),
+    (:nothing, :first(0)),
+    (:first(0), :first(0)),
+    (:first(1), :first(0)),
+    (:first(14), :first(1)),
+    (:whole, :nothing),
+  )
+  with_store(() => {
+    leave(store_files(), log_0, log_1, :nothing)
+    for command in ["matches", "approve px rpm=1", "compact"] { expect_unusable(command) }
+    expect run_command("db init").exit_code == 0
+    expect ask("approve px rpm=1") == "px generation 1 is approved\n"
+  })
+}
+
+test "a copy that ended inside the first record doesn't pass for a new store" {
+  with_store(() => {
+    _ = ask("approve px rpm=1400")
+    leave(store_files(), :first(40), :nothing, :nothing)
+    for command in ["approve px rpm=900", "init"] { expect_unusable(command) }
+  })
+}
+
+test "a store that never held anything opens after init, whatever was cut off" {
+  set_time_limit(120s)
+  start = each("no folder", "a log.end and no logs", "an empty store")
+  with_store(() => {
+    if start == "a log.end and no logs" {
+      _ = ask("approve px rpm=lost")
+      leave(store_files(), :nothing, :nothing, :whole)
+    }
+
+    folder = if start == "no folder" { "new" } else { "db" }
+    simulate(() => {
+      for command in ["init", "compact", "compact"] { _ = run_command("{folder} {command}") }
+    })
+
+    if each(false, true) { power_loss() }
+    expect run_command("{folder} init").exit_code == 0
+    expect run_command("{folder} approve px rpm=1").stdout == "px generation 1 is approved\n"
+  })
+}
+
+test "a store whose first change was cut off opens without another init" {
+  set_time_limit(120s)
+  compaction_bytes = each(1, small_compaction_bytes)
+  scenarios.run(() => run_command_line(compaction_bytes), autostart: false, () => {
+    expect run_command("db init").exit_code == 0
+    simulate(() => { _ = run_command("db approve px rpm=1") })
+    power_loss()
+    expect run_command("db approve px rpm=1").stdout == "px generation 1 is approved\n"
+  })
+}
+
+test "a store that's empty because everything was dropped opens, whatever was cut off" {
+  set_time_limit(120s)
+  with_store(() => {
+    for command in ["report px well", "drop px"] { _ = ask(command) }
+    simulate(() => {
+      for _ in 0..2 { _ = run_command("db compact") }
+    })
+
+    if each(false, true) { power_loss() }
+    expect run_command("db approve px rpm=1").stdout == "px generation 1 is approved\n"
+  })
+}
+
 const two_reports = """
   \{"device": "well", "model": "px", "settings": \{"rpm": "2", "mode": "off"}}
 
