@@ -25,6 +25,11 @@ None.
     back its generations, patterns, devices or pins.
 13. Dropping a model changes no answer about another model or its devices.
 14. A model is never dropped while it has an active generation.
+15. Only `init` starts an empty store, and never over logs whose folder shows that they once held
+    something.
+16. Every sound store, and every store that a crash or a power cut left, opens with all that was
+    confirmed, even if it has names that are now refused. One that never held anything may need
+    `init` again first.
 
 ## Other rules
 - A setting that only one side has differs. The plan adds one that the device lacks, and removes
@@ -52,6 +57,13 @@ None.
   character, is printed in quotes, with escapes. Any space but the ordinary one is escaped too.
 - The log reports on standard error when it's created, repaired or rewritten. If the note of its
   length can't be synced, the command says so there too, and still succeeds.
+
+### Lost logs
+- Logs that hold neither a whole record nor a snapshot are lost if there's a log.end, even an empty
+  one, or if they're in a state that no crash leaves, such as part of a record with no second file.
+  Every command then exits with 3, `init` too, and changes no file.
+- Logs that an unfinished `init` could have left, with no log.end, count as no store.
+- `init` in a folder with neither log makes a new store, and removes any log.end.
 
 ### Protected settings and pins
 - A pattern covers the setting of that name or, if it ends in `*`, every name that begins with the

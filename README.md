@@ -91,6 +91,9 @@ compacted.
   a copy of the log.
 - A store that's restored from an older backup, or made again by `init` after its logs were deleted,
   reuses the generation numbers that it lost.
+- A store whose logs were cut to nothing is refused, even by `init`. Restore it from a backup, or
+  delete log.0 and log.1 to start again. But if log.end is gone too, such logs can look like those of
+  a store that never held anything, and then they open as one, at once or after `init`.
 - A build from before patterns and pins can't open a store whose log has any. One from before `drop`
   can't open a store in which a model was dropped, unless it never had a generation and the log has
   been compacted since.
@@ -154,6 +157,8 @@ Saving:
   generation it then names, and that a compaction frees the space.
 - That `protect`, `unprotect`, `pin` and `unpin` leave the rest of their list alone, that a command is
   refused for a clash just when there is one, and which clash it names.
+- That lost logs are refused, with no file changed, and that a store that's rightly empty still opens.
+  The tests cut four small stores at every byte, and cut off `init`, `compact` and a first change.
 - That commands take turns, and that a compaction is given the current fleet, and writes it once.
 - That damage to a confirmed approval stops the store even after a power cut, however the command
   after it ended, and that a refusal or a lack of room leaves nothing to repair.
@@ -170,10 +175,10 @@ checked, and so is each event for a clash. If any is wrong, the command stops. T
 last record whose command never finished, which is taken for an unfinished write and dropped. A
 confirmed record can only pass for one if log.end, which notes the log's length, is lost too. Without
 log.end, a log that was cut short can also open with no warning, and lack any number of its last
-records. REVIEWS.md has an open bug: logs that are both cut to nothing open as a new store.
+records.
 
 ## Layout
 - src/matching has the fleet and the rules, and can do no I/O.
-- src/storage has the log's events, the snapshot that a compaction writes, and the store that saves
-  and replays them.
+- src/storage has the log's events, the snapshot that a compaction writes, the store that saves and
+  replays them, and the look that it takes at the log's files before it opens them.
 - The files directly in src are the command. src/plain.tests is the plain version of the spec.

@@ -102,6 +102,7 @@ fn run(db: Store, command: Command) -> Text {
 fn describe(failure: store.Failure) -> Text {
   match failure {
     :no_store => "there's no store in that folder; `init` makes one"
+    :logs_lost => "can't open the store: its logs are cut short, and have no whole record left; restore the folder from a backup"
     :unreadable(reason) => "can't open the store: {reason}"
     :not_saved(reason) => "nothing was saved: {reason}"
     :not_compacted => "the log couldn't be rewritten, but nothing was lost"

@@ -8,9 +8,8 @@ import tasks
 import matching/fleet { Fleet, keeps_history }
 import server/wal
 import ./events { Event }
+import ./log_files { log_name, log_paths, note_path }
 import ./snapshot
-
-const log_name = "log"
 
 // A command compacts the log once it has grown by `compaction_bytes`, or by the size of the last
 // snapshot if that's more.
@@ -18,17 +17,18 @@ pub data Store { folder: Path, compaction_bytes: Int }
 
 pub type Failure =
   | no_store
+  | logs_lost
   | unreadable(Text)
   | not_saved(Text)
   | unconfirmed  // The change, if there was one, may or may not survive.
   | not_compacted
 
-type Compaction = when_due | now
+type Job = create | change | compact
 
 // Makes an empty store, unless the folder has one already.
 pub fn create(db: Store) {
   io.make_folders(db.folder) catch e { fail Failure.not_saved("{e}") }
-  _ = run_locked(db, :when_due, _ => none)
+  _ = run_locked(db, :create, _ => none)
 }
 
 // Returns the fleet, once all of it is safe on disk.
@@ -37,29 +37,16 @@ pub fn load(db: Store) -> Fleet { change(db, _ => none) }
 // Saves the event that `decide` returns, if any, and returns the fleet once all of it is safe on
 // disk. Other commands wait meanwhile.
 pub fn change<E>(db: Store, decide: fn(Fleet) -> Event? fails E) -> Fleet {
-  check_exists(db.folder)
-  run_locked(db, :when_due, decide)
+  run_locked(db, :change, decide)
 }
 
 // Rewrites the log without the dropped models, or the reports that later ones have replaced.
-pub fn compact(db: Store) {
-  check_exists(db.folder)
-  _ = run_locked(db, :now, _ => none)
-}
-
-// The log would start afresh in a mistyped folder, and give out generation 1 again.
-fn check_exists(folder: Path) {
-  has_log = (io.exists("{folder}/{log_name}.0") or io.exists("{folder}/{log_name}.1")) catch e {
-    fail Failure.unreadable("{e}")
-  }
-
-  if not has_log { fail Failure.no_store }
-}
+pub fn compact(db: Store) { _ = run_locked(db, :compact, _ => none) }
 
 // This uses a `wal.Writer`, and not the simpler `BlockingLog`, because only a Writer notes the
 // log's length when it closes. Without that, damage to the last record would pass for a torn write,
 // and a confirmed generation would vanish and have its number reused.
-fn run_locked<E>(db: Store, compaction: Compaction, decide: fn(Fleet) -> Event? fails E) -> Fleet {
+fn run_locked<E>(db: Store, job: Job, decide: fn(Fleet) -> Event? fails E) -> Fleet {
   // It only returns once the log has confirmed its latest record, and it writes nothing after that.
   claim if succeeds { wal.wait_synced returned true and wal.write never failed }
   claim before wal.wait_synced(number) { last wal.last_seq returned latest and latest == number }
@@ -78,42 +65,77 @@ fn run_locked<E>(db: Store, compaction: Compaction, decide: fn(Fleet) -> Event? 
   claim if fails and not fails Failure(_) { wal.write never called }
 
   // A compaction that nobody asked for never fails a command.
-  claim if fails Failure.not_compacted { compaction == :now }
+  claim if fails Failure.not_compacted { job == :compact }
 
-  _lock = io.lock("{db.folder}/") catch e { fail Failure.unreadable("{e}") }
+  _lock = io.lock("{db.folder}/") catch e {
+    if e.reason is :missing | :not_folder { fail Failure.no_store }
+    fail Failure.unreadable("{e}")
+  }
+
+  check_logs(db.folder, job)
   var fleet = Fleet.new()
   var log = open_log(db, edit fleet)
   with wal.Wal = edit log {
     decision = decide(fleet) catch refusal {
-      make_durable(db, fleet, compaction)
+      make_durable(db, fleet, job)
       fail refusal
     }
 
     if decision is some(event) {
       append(edit fleet, event) catch failure {
-        make_durable(db, fleet, compaction) catch _ {}  // Nothing was saved, however this ends.
+        make_durable(db, fleet, job) catch _ {}  // Nothing was saved, however this ends.
         fail failure
       }
     }
 
-    make_durable(db, fleet, compaction)
+    make_durable(db, fleet, job)
   }
 
   fleet
 }
 
+// The log would start afresh in a mistyped folder, or over logs that were cut to nothing, and give
+// out generation 1 again.
+fn check_logs(folder: Path, job: Job) {
+  condition = log_files.condition(folder) catch e { fail Failure.unreadable("{e}") }
+  match condition {
+    :begun => {}
+    :lost => fail Failure.logs_lost
+    :no_logs | :unfinished => {
+      if job != :create { fail Failure.no_store }
+
+      // If this `init` were cut off beside the note of deleted logs, its own would look lost.
+      io.remove(note_path(folder)) catch e { fail Failure.not_saved("{e}") }
+    }
+  }
+}
+
 // Replays the log into the fleet.
 fn open_log(db: Store, edit fleet: Fleet) -> wal.Writer {
+  absent = log_paths(db.folder).filter(path => not io.exists(path)) catch e {
+    fail Failure.unreadable("{e}")
+  }
+
   var log = wal.open_existing(
     db.folder,
     log_name,
     record => events.replay(edit fleet, record),
   ) catch e {
+    // The library makes a missing file before it reads the other. A folder that's refused is left
+    // as it was, as far as the disk allows.
+    for path in absent {
+      remove_if_empty(path) catch _ {}
+    }
+
     fail Failure.unreadable(e.operator_message())
   }
 
   log.set_checkpoint_size(db.compaction_bytes)
   log
+}
+
+fn remove_if_empty(path: Path) {
+  if io.stat(path)?.size == 0 { io.remove(path) }
 }
 
 fn append(edit fleet: Fleet, take event: Event) {
@@ -136,15 +158,15 @@ fn append(edit fleet: Fleet, take event: Event) {
 // Syncs the log and closes it. A command that only reads or refuses needs this too: it may have
 // replayed a record from one that was killed before its sync, and a power cut could still take that
 // away.
-fn make_durable(db: Store, fleet: Fleet, compaction: Compaction) {
+fn make_durable(db: Store, fleet: Fleet, job: Job) {
   tasks.cancel_when(
     () => {
       if not wal.wait_synced(wal.last_seq()) { fail Failure.unconfirmed }
-      match compaction {
-        :now => if not wal.checkpoint_now() { fail Failure.not_compacted }
+      match job {
+        :compact => if not wal.checkpoint_now() { fail Failure.not_compacted }
         // The writer starts this one by itself. If it fails, it stops being due, the old log stays
         // in use, and the next command tries again.
-        :when_due => while wal.is_checkpoint_due() and tasks.sleep(1ms) is :woke {}
+        :create | :change => while wal.is_checkpoint_due() and tasks.sleep(1ms) is :woke {}
       }
     },
     () => wal.run_writer(
@@ -163,7 +185,7 @@ fn make_durable(db: Store, fleet: Fleet, compaction: Compaction) {
 // as it opens it, so if the power then fails, only the note says that the last record was finished.
 // The records are safe without it, so a failure here doesn't fail the command.
 fn sync_length_note(folder: Path) {
-  io.sync_all(["{folder}/{log_name}.end", folder]) catch e {
+  io.sync_all([note_path(folder), folder]) catch e {
     Log.line("baselines: the note of the log's length wasn't synced: {e}")
   }
 }
