@@ -730,6 +730,17 @@ test "a store that's empty because everything was dropped opens, whatever was cu
   })
 }
 
+const note_warning: Text = "baselines: log.end is missing or empty, so the last changes may be missing, and their numbers may be given out again\n"
+
+test "a copy that lacks log.end warns that generations may be missing" {
+  with_store(() => {
+    for rpm in [1400, 1500] { _ = ask("approve PX rpm={rpm}") }
+    leave(store_files(), :first(55), :nothing, :nothing)
+    expect run_command("db generations")
+      == CommandResult { stdout: "PX generation 1: active, 1 setting\n", stderr: note_warning }
+  })
+}
+
 const two_reports = """
   \{"device": "well", "model": "px", "settings": \{"rpm": "2", "mode": "off"}}
 
