@@ -741,6 +741,47 @@ test "a copy that lacks log.end warns that generations may be missing" {
   })
 }
 
+test "without log.end, any command warns once, and otherwise does what it would have" (
+  request: plain.Request,
+) {
+  set_time_limit(120s)
+  history = each(History.all)
+  log_end: Left = each(:nothing, :first(0))
+  with_store(() => {
+    for command in history.commands.split(',') { _ = ask(command) }
+    sound = store_files()
+    usual = run_quietly(request.arguments(), request.input())
+
+    // A command that's turned down for its input alone doesn't look at the log.
+    is_log_read = usual.exit_code != 2 and not usual.stderr.contains("at least one setting")
+    warning = if is_log_read { note_warning } else { "" }
+    leave(sound, :whole, :whole, log_end)
+    expect run_quietly(request.arguments(), request.input())
+      == CommandResult { ..usual, stderr: warning + usual.stderr }
+    if is_log_read { _ = ask("generations") }
+  })
+}
+
+test "a log with no records needs no log.end" {
+  with_store(() => {
+    for command in ["report px well", "drop px", "compact"] { _ = ask(command) }
+    leave(store_files(), :whole, :whole, each(:nothing, :first(0)))
+    expect ask("matches") == ""
+  })
+}
+
+test "a first change that compacts the log leaves a log.end, which outlasts a power cut" {
+  scenarios.run(() => run_command_line(1), autostart: false, () => {
+    expect run_command("db init").exit_code == 0
+    expect run_command("db approve px rpm=1").exit_code == 0
+    power_loss()
+    expect ask("generations") == "px generation 1: active, 1 setting\n"
+
+    leave(store_files(), :first(0), :first(0), :whole)
+    expect_unusable("init")
+  })
+}
+
 const two_reports = """
   \{"device": "well", "model": "px", "settings": \{"rpm": "2", "mode": "off"}}
 
