@@ -64,6 +64,9 @@ None.
   Every command then exits with 3, `init` too, and changes no file.
 - Logs that an unfinished `init` could have left, with no log.end, count as no store.
 - `init` in a folder with neither log makes a new store, and removes any log.end.
+- A command that opens a log with records in it, while log.end is missing or empty, warns on standard
+  error and goes on. It leaves a log.end behind it, so the warning is given once.
+- On a working disk, a command that runs to its end never leaves records without a log.end.
 
 ### Protected settings and pins
 - A pattern covers the setting of that name or, if it ends in `*`, every name that begins with the

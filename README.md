@@ -94,6 +94,12 @@ compacted.
 - A store whose logs were cut to nothing is refused, even by `init`. Restore it from a backup, or
   delete log.0 and log.1 to start again. But if log.end is gone too, such logs can look like those of
   a store that never held anything, and then they open as one, at once or after `init`.
+- Without log.end, which notes the log's length, there's no telling whether a log was cut short, as
+  by an interrupted copy. A command that finds records while log.end is missing or empty warns that
+  the last changes may be missing and their numbers given out again, and then goes on. It warns only
+  once, and not if log.end is just damaged or out of date. The warning can also come when nothing was
+  lost: after a crash in a store's first change, or where an earlier build's first change compacted
+  the log.
 - A build from before patterns and pins can't open a store whose log has any. One from before `drop`
   can't open a store in which a model was dropped, unless it never had a generation and the log has
   been compacted since.
@@ -159,6 +165,8 @@ Saving:
   refused for a clash just when there is one, and which clash it names.
 - That lost logs are refused, with no file changed, and that a store that's rightly empty still opens.
   The tests cut four small stores at every byte, and cut off `init`, `compact` and a first change.
+- That every command warns if log.end is missing or empty, and that commands that ran to their end
+  don't cause that.
 - That commands take turns, and that a compaction is given the current fleet, and writes it once.
 - That damage to a confirmed approval stops the store even after a power cut, however the command
   after it ended, and that a refusal or a lack of room leaves nothing to repair.
@@ -173,9 +181,7 @@ Saving:
 Each time the store is opened, the log's checksums and the order of its generation numbers are
 checked, and so is each event for a clash. If any is wrong, the command stops. The exception is a bad
 last record whose command never finished, which is taken for an unfinished write and dropped. A
-confirmed record can only pass for one if log.end, which notes the log's length, is lost too. Without
-log.end, a log that was cut short can also open with no warning, and lack any number of its last
-records.
+confirmed record can only pass for one if log.end is lost too.
 
 ## Layout
 - src/matching has the fleet and the rules, and can do no I/O.

@@ -24,6 +24,11 @@ internal fn log_paths(folder: Path) -> [Path; 2] {
 // The note of the log's length. It's only made once a record is safe on disk.
 internal fn note_path(folder: Path) -> Path { "{folder}/{log_name}.end" }
 
+// Returns false if the note is missing or empty.
+internal fn has_note(folder: Path) -> Bool {
+  io.stat(note_path(folder)) is some(note) and note.size > 0
+}
+
 internal fn condition(folder: Path) -> Condition {
   logs = log_paths(folder).map(path => examine(path))
   present = logs.filter_map(log => log)

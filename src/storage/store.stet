@@ -8,7 +8,7 @@ import tasks
 import matching/fleet { Fleet, keeps_history }
 import server/wal
 import ./events { Event }
-import ./log_files { log_name, log_paths, note_path }
+import ./log_files { has_note, log_name, log_paths, note_path }
 import ./snapshot
 
 // A command compacts the log once it has grown by `compaction_bytes`, or by the size of the last
@@ -116,11 +116,12 @@ fn open_log(db: Store, edit fleet: Fleet) -> wal.Writer {
     fail Failure.unreadable("{e}")
   }
 
-  var log = wal.open_existing(
-    db.folder,
-    log_name,
-    record => events.replay(edit fleet, record),
-  ) catch e {
+  had_note = has_note(db.folder) catch e { fail Failure.unreadable("{e}") }
+  var has_records = false
+  var log = wal.open_existing(db.folder, log_name, record => {
+    has_records = true
+    events.replay(edit fleet, record)
+  }) catch e {
     // The library makes a missing file before it reads the other. A folder that's refused is left
     // as it was, as far as the disk allows.
     for path in absent {
@@ -128,6 +129,13 @@ fn open_log(db: Store, edit fleet: Fleet) -> wal.Writer {
     }
 
     fail Failure.unreadable(e.operator_message())
+  }
+
+  // Without the note, a log that was cut between two records looks whole.
+  if has_records and not had_note {
+    Log.line(
+      "baselines: log.end is missing or empty, so the last changes may be missing, and their numbers may be given out again"
+    )
   }
 
   log.set_checkpoint_size(db.compaction_bytes)
@@ -178,14 +186,20 @@ fn make_durable(db: Store, fleet: Fleet, job: Job) {
     ),
   )
 
-  sync_length_note(db.folder)
+  // The records are safe without the note, so a failure here doesn't fail the command.
+  sync_length_note(db.folder, fleet) catch e {
+    Log.line("baselines: the note of the log's length wasn't synced: {e}")
+  }
 }
 
 // The log doesn't sync the note of its length. But the next command takes the end mark off the log
 // as it opens it, so if the power then fails, only the note says that the last record was finished.
-// The records are safe without it, so a failure here doesn't fail the command.
-fn sync_length_note(folder: Path) {
-  io.sync_all([note_path(folder), folder]) catch e {
-    Log.line("baselines: the note of the log's length wasn't synced: {e}")
+fn sync_length_note(folder: Path, fleet: Fleet) {
+  // The log writes no note when it ends with a snapshot, which holds its own length. A blank line,
+  // which the log ignores, tells the next command that the note wasn't lost.
+  if not has_note(folder) and not fleet.remembered_models().is_empty() {
+    io.save_private(note_path(folder), "\n")
   }
+
+  io.sync_all([note_path(folder), folder])
 }
