@@ -848,6 +848,21 @@ test "whatever fails, a load keeps all of its reports or none" {
   with_small_fleet(() => check_all_or_nothing("db load -", input: two_reports, reads: views))
 }
 
+const no_model_given: Text =
+  "MODEL: can't contain `=`; the model's name seems to be missing (see --help)"
+
+const no_device_given: Text =
+  "DEVICE: can't contain `=`; the device's name seems to be missing (see --help)"
+
+test "a forgotten name isn't taken from the first setting" {
+  with_store(() => {
+    before = store_files()
+    expect_error("approve rpm=1400 mode=auto", 2, no_model_given)
+    expect_error("report PX rpm=1400 mode=auto", 2, no_device_given)
+    expect store_files() == before
+  })
+}
+
 fn saved_bytes() -> List<u8> {
   ["db/log.0", "db/log.1"]
     .map(path => read_file_bytes(path) else panic("a log has two files"))
