@@ -565,12 +565,7 @@ test "a log with good checksums stops the store if its events don't fit together
     :retired(Retirement { model: "px", number: 3 }),
   )
   with_small_fleet(() => {
-    main_host().run_function(() => {
-      var log = wal.open_blocking("db", "log", _ => true) catch e { panic("{e}") }
-      log.append(bytes.encode(event)) catch e { panic("{e}") }
-      wal.ended(log)
-    })
-
+    add_to_log(event)
     for command in ["approve px rpm=9", "matches", "compact", "init"] {
       refused = run_command("db {command}")
       expect refused.exit_code == 3
@@ -860,6 +855,64 @@ test "a forgotten name isn't taken from the first setting" {
     expect_error("approve rpm=1400 mode=auto", 2, no_model_given)
     expect_error("report PX rpm=1400 mode=auto", 2, no_device_given)
     expect store_files() == before
+  })
+}
+
+type WordPart = Text where it.size <= 4 and it.bytes.all(byte => byte is ' ' | '.'..='~')
+
+test "whatever the settings are, a command that lacks a name is malformed" (
+  name: WordPart,
+  value: WordPart,
+) {
+  (start, message) =
+    each(("approve", no_model_given), ("report", no_model_given), ("report px", no_device_given))
+  with_small_fleet(() => {
+    before = store_files()
+    expect_error("{start} '{name}={value}' mode=auto", 2, message)
+    if start != "report" { expect_error("{start} '{name}={value}'", 2, message) }
+    expect store_files() == before
+  })
+}
+
+// Adds an event to the log without a command's checks, as an earlier build might have.
+fn add_to_log(event: Event) {
+  main_host().run_function(() => {
+    var log = wal.open_blocking("db", "log", _ => true) catch e { panic("{e}") }
+    log.append(bytes.encode(event)) catch e { panic("{e}") }
+    wal.ended(log)
+  })
+}
+
+test "names with an equals sign that are already saved can be moved, retired and dropped" {
+  with_small_fleet(() => {
+    add_to_log(:approved(Approval {
+      model: "m=1",
+      number: 1,
+      settings: Map.of_pairs([("a", "1")]),
+    }))
+
+    expect run_command("db compact").exit_code == 0
+    for model in ["px", "m=1"] {
+      write_file("reports", "\{\"device\": \"d=1\", \"model\": \"{model}\", \"settings\": \{}}")
+      _ = ask("load reports")
+    }
+
+    expect ask("matches m=1") == "\"d=1\": \"m=1\" generation 1, distance 1\n"
+    for command in [
+      "generations m=1",
+      "show m=1 1",
+      "plan d=1",
+      "pin d=1 a=2",
+      "unpin d=1 a",
+      "protect m=1 ip",
+      "unprotect m=1 ip",
+      "exceptions m=1",
+      "retire m=1 1",
+    ] {
+      _ = ask(command)
+    }
+
+    expect ask("drop m=1") == "\"m=1\" is dropped: 1 generation, 1 device\n"
   })
 }
 
