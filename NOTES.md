@@ -50,6 +50,7 @@ None.
 - A name can't be empty, though a value can. A setting that's given twice is refused, and so is a
   device that's in one `load` file twice.
 - Names and values have to be UTF-8 to be saved.
+- If both of a `report`'s names contain `=`, the message says that the model's seems to be missing.
 - In a `load` file, values are JSON strings, unknown fields are refused and blank lines are skipped.
 - Models, devices, settings, patterns and pins are listed in byte order, and `load` answers in the
   file's order.

@@ -73,6 +73,10 @@ used again, its numbers go on from the last one, so that no number ever means tw
 | `drop MODEL` | Removes a model that has no active generation, with its patterns, its devices and their pins. |
 | `compact` | Frees the log of replaced reports and dropped models now. That also happens as the log grows. |
 
+`approve` and `report` refuse a model's or a device's name that contains `=`, since it's most likely a
+setting that took the place of a forgotten name. `load` and the other commands take such names, so
+that old mistakes can be moved, retired and dropped.
+
 It exits with 1 if it refuses a request, 2 for malformed input, 3 if the store can't be used, and 4
 if the work was done but the answer couldn't be printed. Commands take turns, and one that was cut
 off can be run again, though a `drop` that had been saved then says that there's no such model. To

@@ -15,6 +15,14 @@ pub type Utf8Name = Utf8 where not it.is_empty(), "can't be empty"
 pub type SomeSettings = List<Utf8> where not it.is_empty(), "give at least one"
 pub type SomeNames = List<Utf8Name> where not it.is_empty(), "give at least one"
 
+// Names that settings follow, and that needn't be known yet. If one is forgotten, the first setting
+// lands in its place.
+pub type NewModel = Utf8Name
+  where not it.contains("="), "can't contain `=`; the model's name seems to be missing"
+
+pub type NewDevice = Utf8Name
+  where not it.contains("="), "can't contain `=`; the device's name seems to be missing"
+
 pub data BadInput { message: Text }
 
 // Reads arguments such as `rpm=1500`. The name ends at the first equals sign.

@@ -36,12 +36,12 @@ data Options {
 type Command =
   | init  // make an empty store
   // approve a new generation, given as NAME=VALUE...
-  | approve(model: input.Utf8Name, settings: List<input.Utf8>)
+  | approve(model: input.NewModel, settings: List<input.Utf8>)
   | retire(model: input.Name, generation: Int)  // stop matching devices to a generation
   | show(model: input.Name, generation: Int)    // print a generation's settings
   | generations(model: input.Name?)             // list the generations
   // record all that a device runs
-  | report(model: input.Utf8Name, device: input.Utf8Name, settings: List<input.Utf8>)
+  | report(model: input.NewModel, device: input.NewDevice, settings: List<input.Utf8>)
   | load(file: cli.FileOrDash)   // record many reports, given as a line of JSON each
   | matches(model: input.Name?)  // list each device's nearest generation
   | plan(device: input.Name)     // print what would move a device onto its nearest generation
