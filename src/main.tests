@@ -916,6 +916,23 @@ test "names with an equals sign that are already saved can be moved, retired and
   })
 }
 
+const nul_refusal: Text = "can't contain a NUL, which no command line can give"
+
+test "load refuses a device whose name is padded with a NUL" {
+  with_store(() => {
+    before = store_files()
+    write_file(
+      "reports",
+      [
+        `{"device": "well-7", "model": "PX", "settings": {"rpm": "1400"}}`,
+        `{"device": "dam-2\u0000", "model": "PX", "settings": {"rpm": "900"}}`,
+      ].join("\n"),
+    )
+    expect_error("load reports", 2, "line 2: \"device\": {nul_refusal}")
+    expect store_files() == before
+  })
+}
+
 fn saved_bytes() -> List<u8> {
   ["db/log.0", "db/log.1"]
     .map(path => read_file_bytes(path) else panic("a log has two files"))
