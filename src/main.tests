@@ -933,6 +933,54 @@ test "load refuses a device whose name is padded with a NUL" {
   })
 }
 
+// A command line can hold any byte but a NUL.
+test "load takes any text in a setting, but only a name that a command line can hold" (
+  start: Text,
+  end: Text,
+) {
+  text = start + each("\u{0}", "\u{1}", "=") + end
+  place = each("device", "model", "name", "value")
+  [device, model, name, value] = ["device", "model", "name", "value"].map(
+    part => json.encode(if part == place { text } else { "a" })
+  ) else panic("there are four parts")
+  line = "\{\"device\":{device},\"model\":{model},\"settings\":\{{name}:{value}}}"
+  with_small_fleet(() => {
+    before = store_files()
+    write_file("reports", "{two_reports}\n{line}")
+    if place is "device" | "model" and text.bytes.has(0) {
+      expect_error("load reports", 2, "line 4: \"{place}\": {nul_refusal}")
+      expect store_files() == before
+    } else {
+      expect ask("load reports").lines().size == 3
+    }
+  })
+}
+
+test "a store that already has names with a NUL still opens" {
+  with_small_fleet(() => {
+    add_to_log(:reported([Report { device: "dam\u{0}", model: "qx\u{0}", settings: Map() }]))
+    expect run_command("db compact").exit_code == 0
+    expect ask("matches") == """
+      well: px generation 1, distance 1
+      "dam\\u\{0}": "qx\\u\{0}" has no active generation
+
+      """
+  })
+}
+
+test "load takes odd names and settings, and they outlast an emptied log.end" {
+  with_store(() => {
+    write_file(
+      "reports",
+      `{"device": "CN=lift-1", "model": "PX", "settings": {"a=b": "c", "note": "ok\u0000"}}`,
+    )
+    answer = "\"CN=lift-1\": PX has no active generation\n"
+    expect ask("load reports") == answer
+    write_file("db/log.end", "")
+    expect run_command("db matches") == CommandResult { stdout: answer, stderr: note_warning }
+  })
+}
+
 fn saved_bytes() -> List<u8> {
   ["db/log.0", "db/log.1"]
     .map(path => read_file_bytes(path) else panic("a log has two files"))
