@@ -1,7 +1,9 @@
 # Notes
 
 ## Open questions
-None.
+- Should `load` also refuse a name with one of the private-use characters U+10FE80 to U+10FEFF? On a
+  command line they stand for bytes that aren't UTF-8, so `pin` and `drop` can't be given such a name.
+  Only a NUL was asked for, so `load` still takes them.
 
 ## Rules that must always hold
 1. I'm never shown a generation, or sent toward one, that a crash or a power cut could take away.

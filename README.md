@@ -75,7 +75,8 @@ used again, its numbers go on from the last one, so that no number ever means tw
 
 `approve` and `report` refuse a model's or a device's name that contains `=`, since it's most likely a
 setting that took the place of a forgotten name. `load` and the other commands take such names, so
-that old mistakes can be moved, retired and dropped.
+that old mistakes can be moved, retired and dropped. `load` refuses a model's or a device's name that
+contains a NUL, which no command line can give.
 
 It exits with 1 if it refuses a request, 2 for malformed input, 3 if the store can't be used, and 4
 if the work was done but the answer couldn't be printed. Commands take turns, and one that was cut
@@ -104,6 +105,8 @@ compacted.
   once, and not if log.end is just damaged or out of date. The warning can also come when nothing was
   lost: after a crash in a store's first change, or where an earlier build's first change compacted
   the log.
+- A name with a NUL that an earlier build loaded is still listed, but can't be named. Such a device
+  only goes when its model is dropped, and such a model when its devices have reported another.
 - A build from before patterns and pins can't open a store whose log has any. One from before `drop`
   can't open a store in which a model was dropped, unless it never had a generation and the log has
   been compacted since.

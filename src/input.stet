@@ -51,7 +51,11 @@ pub fn parse_names(arguments: [Text]) -> Set<Text> {
   names
 }
 
-data ReportLine { device: Name, model: Name, settings: Settings }
+// A device or a model that's loaded has to be one that later commands can name.
+type LoadedName = Name
+  where not it.bytes.has(0), "can't contain a NUL, which no command line can give"
+
+data ReportLine { device: LoadedName, model: LoadedName, settings: Settings }
   where not settings.has(""), "a setting's name can't be empty"
 
 ReportLine is Json
