@@ -1057,6 +1057,30 @@ test "a command that makes the log grow enough compacts it" {
   })
 }
 
+// The log library frees a small old log at once, but one of this size only a step at a time.
+const large_bytes = 3_000_000
+
+// Writes a file for `load` that has one device, with a setting of about this size.
+fn write_large_report(model: Str, word: Str, size: Size) {
+  settings = "\{\"note\": \"{word}{"x".repeat(size)}\"}"
+  write_file(
+    "reports",
+    "\{\"device\": \"{model}-1\", \"model\": \"{model}\", \"settings\": {settings}}",
+  )
+}
+
+test "a load that compacts a large log frees the old one" {
+  set_time_limit(120s)
+  with_store(() => {
+    write_large_report("PX", "scrapped", large_bytes)
+    _ = ask("load reports")
+    _ = ask("drop PX")
+    write_large_report("QX", "live", large_bytes)
+    expect run_command("db load reports").exit_code == 0
+    expect saved_bytes().size < large_bytes + 1000
+  })
+}
+
 test "a compaction that comes due writes the fleet once" {
   with_compaction_near(() => {
     _ = ask("approve qx rpm=counted")
