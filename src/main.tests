@@ -1,7 +1,7 @@
 // These tests run the real main on a simulated machine.
 import bytes
 import json
-import storage/events { Approval, Event, Retirement }
+import storage/events { Approval, Event, Removal, Retirement }
 import server/scenarios {
   CommandResult, check_all_or_nothing, check_concurrent, count_writes_containing, main_host,
   power_loss, read_file_bytes, remove_file, run_command, set_disk_fault, write_file,
@@ -1078,6 +1078,22 @@ test "a load that compacts a large log frees the old one" {
     write_large_report("QX", "live", large_bytes)
     expect run_command("db load reports").exit_code == 0
     expect saved_bytes().size < large_bytes + 1000
+  })
+}
+
+// If a crash leaves a compaction due, the next command makes it, however that's answered.
+test "any command that compacts a large log has freed the old one when it ends" {
+  set_time_limit(120s)
+  (command, exit_code) =
+    each(("init", 0), ("matches", 0), ("approve px a=1", 0), ("retire px 9", 1), ("compact", 0))
+  with_store(() => {
+    settings: Map<Text, Text> = Map.of_pairs([("scrapped", "x".repeat(2 * large_bytes))])
+    add_to_log(:reported([Report { device: "PX-1", model: "PX", settings }]))
+    add_to_log(:dropped(Removal { model: "PX", last_number: 0 }))
+
+    ended = run_command("db {command}")
+    expect ended.exit_code == exit_code
+    expect saved_bytes().size < 1000 and not saved_bytes().contains("scrapped")
   })
 }
 

@@ -13,7 +13,9 @@ random.seed(1)
 
 def ask(*arguments):
     command = [os.environ["PROGRAM"], "db", *arguments]
-    return subprocess.run(command, check=True, stdout=subprocess.PIPE, text=True).stdout
+    answer = subprocess.run(command, check=True, stdout=subprocess.PIPE, text=True).stdout
+    assert min(map(os.path.getsize, ["db/log.0", "db/log.1"])) < 1000, f"{arguments[0]} kept an old log"
+    return answer
 
 
 def drifted(settings):
