@@ -58,6 +58,8 @@
   file's order.
 - A name, value or pattern that's empty, or has a space, `"`, `\`, `=`, or a control or invisible
   character, is printed in quotes, with escapes. Any space but the ordinary one is escaped too.
+- Once a command that compacted the log has ended, the old log's space is free, whether or not it
+  was asked to. A compaction that nobody asked for never fails a command.
 - The log reports on standard error when it's created, repaired or rewritten. If the note of its
   length can't be synced, the command says so there too, and still succeeds.
 

@@ -167,7 +167,7 @@ Saving:
   the log grows, whose size they lower. They check that a command's exit code and message say truly
   whether it saved, and damage each byte of a small log. A script also kills the real program.
 - The counts that `drop` gives, that it's refused just for an unknown or a live model, which
-  generation it then names, and that a compaction frees the space.
+  generation it then names, and that any compaction has freed the space when its command ends.
 - That `protect`, `unprotect`, `pin` and `unpin` leave the rest of their list alone, that a command is
   refused for a clash just when there is one, and which clash it names.
 - That lost logs are refused, with no file changed, and that a store that's rightly empty still opens.

@@ -75,22 +75,19 @@ fn run_locked<E>(db: Store, job: Job, decide: fn(Fleet) -> Event? fails E) -> Fl
   check_logs(db.folder, job)
   var fleet = Fleet.new()
   var log = open_log(db, edit fleet)
-  with wal.Wal = edit log {
-    decision = decide(fleet) catch refusal {
-      make_durable(db, fleet, job)
-      fail refusal
-    }
-
-    if decision is some(event) {
-      append(edit fleet, event) catch failure {
-        make_durable(db, fleet, job) catch _ {}  // Nothing was saved, however this ends.
-        fail failure
-      }
-    }
-
-    make_durable(db, fleet, job)
+  decision = decide(fleet) catch refusal {
+    make_durable(db, edit log, fleet, job)
+    fail refusal
   }
 
+  if decision is some(event) {
+    with wal.Wal = edit log { append(edit fleet, event) } catch failure {
+      make_durable(db, edit log, fleet, job) catch _ {}  // Nothing was saved, however this ends.
+      fail failure
+    }
+  }
+
+  make_durable(db, edit log, fleet, job)
   fleet
 }
 
@@ -166,25 +163,30 @@ fn append(edit fleet: Fleet, take event: Event) {
 // Syncs the log and closes it. A command that only reads or refuses needs this too: it may have
 // replayed a record from one that was killed before its sync, and a power cut could still take that
 // away.
-fn make_durable(db: Store, fleet: Fleet, job: Job) {
-  tasks.cancel_when(
-    () => {
-      if not wal.wait_synced(wal.last_seq()) { fail Failure.unconfirmed }
-      match job {
-        :compact => if not wal.checkpoint_now() { fail Failure.not_compacted }
-        // The writer starts this one by itself. If it fails, it stops being due, the old log stays
-        // in use, and the next command tries again.
-        :create | :change => while wal.is_checkpoint_due() and tasks.sleep(1ms) is :woke {}
-      }
-    },
-    () => wal.run_writer(
-      checkpoint => {
-        _ = snapshot.write(fleet, event => checkpoint.put(bytes.encode(event)))
-        true
+fn make_durable(db: Store, edit log: wal.Writer, fleet: Fleet, job: Job) {
+  // The writer would start a compaction that's due by itself, but only `checkpoint_now` waits until
+  // the old log is freed. So the writer is told that none is due, and is then asked for one.
+  is_due = with wal.Wal = edit log { wal.is_checkpoint_due() }
+  log.set_checkpoint_size(Int.max_value())
+  with wal.Wal = edit log {
+    tasks.cancel_when(
+      () => {
+        if not wal.wait_synced(wal.last_seq()) { fail Failure.unconfirmed }
+        match job {
+          :compact => if not wal.checkpoint_now() { fail Failure.not_compacted }
+          // If this fails, the old log stays in use, and the next command tries again.
+          :create | :change => if is_due { _ = wal.checkpoint_now() }
+        }
       },
-      record => bytes.try_decode<Event>(record) is not none,
-    ),
-  )
+      () => wal.run_writer(
+        checkpoint => {
+          _ = snapshot.write(fleet, event => checkpoint.put(bytes.encode(event)))
+          true
+        },
+        record => bytes.try_decode<Event>(record) is not none,
+      ),
+    )
+  }
 
   // The records are safe without the note, so a failure here doesn't fail the command.
   sync_length_note(db.folder, fleet) catch e {
