@@ -757,6 +757,17 @@ test "without log.end, any command warns once, and otherwise does what it would 
   })
 }
 
+test "a cut log without log.end warns once, even if its records come to nothing" {
+  with_store(() => {
+    for command in ["report PX a", "drop PX"] { _ = ask(command) }
+
+    // That's both records, but not the end mark.
+    leave(store_files(), :first(76), :whole, :nothing)
+    expect run_quietly("matches") == CommandResult { stderr: note_warning }
+    expect ask("matches") == ""
+  })
+}
+
 test "a log with no records needs no log.end" {
   with_store(() => {
     for command in ["report px well", "drop px", "compact"] { _ = ask(command) }

@@ -73,21 +73,24 @@ fn run_locked<E>(db: Store, job: Job, decide: fn(Fleet) -> Event? fails E) -> Fl
   }
 
   check_logs(db.folder, job)
-  var fleet = Fleet.new()
-  var log = open_log(db, edit fleet)
+  var fleet = Fleet.new(), has_records = false
+  var log = open_log(db, edit fleet, edit has_records)
   decision = decide(fleet) catch refusal {
-    make_durable(db, edit log, fleet, job)
+    make_durable(db, edit log, fleet, job, has_records)
     fail refusal
   }
 
   if decision is some(event) {
     with wal.Wal = edit log { append(edit fleet, event) } catch failure {
-      make_durable(db, edit log, fleet, job) catch _ {}  // Nothing was saved, however this ends.
+      // Nothing was saved, however this ends.
+      make_durable(db, edit log, fleet, job, has_records) catch _ {}
       fail failure
     }
+
+    has_records = true
   }
 
-  make_durable(db, edit log, fleet, job)
+  make_durable(db, edit log, fleet, job, has_records)
   fleet
 }
 
@@ -107,14 +110,13 @@ fn check_logs(folder: Path, job: Job) {
   }
 }
 
-// Replays the log into the fleet.
-fn open_log(db: Store, edit fleet: Fleet) -> wal.Writer {
+// Replays the log into the fleet, and sets `has_records` if it finds any.
+fn open_log(db: Store, edit fleet: Fleet, edit has_records: Bool) -> wal.Writer {
   absent = log_paths(db.folder).filter(path => not io.exists(path)) catch e {
     fail Failure.unreadable("{e}")
   }
 
   had_note = has_note(db.folder) catch e { fail Failure.unreadable("{e}") }
-  var has_records = false
   var log = wal.open_existing(db.folder, log_name, record => {
     has_records = true
     events.replay(edit fleet, record)
@@ -163,7 +165,7 @@ fn append(edit fleet: Fleet, take event: Event) {
 // Syncs the log and closes it. A command that only reads or refuses needs this too: it may have
 // replayed a record from one that was killed before its sync, and a power cut could still take that
 // away.
-fn make_durable(db: Store, edit log: wal.Writer, fleet: Fleet, job: Job) {
+fn make_durable(db: Store, edit log: wal.Writer, fleet: Fleet, job: Job, has_records: Bool) {
   // The writer would start a compaction that's due by itself, but only `checkpoint_now` waits until
   // the old log is freed. So the writer is told that none is due, and is then asked for one.
   is_due = with wal.Wal = edit log { wal.is_checkpoint_due() }
@@ -189,19 +191,17 @@ fn make_durable(db: Store, edit log: wal.Writer, fleet: Fleet, job: Job) {
   }
 
   // The records are safe without the note, so a failure here doesn't fail the command.
-  sync_length_note(db.folder, fleet) catch e {
+  sync_length_note(db.folder, has_records) catch e {
     Log.line("baselines: the note of the log's length wasn't synced: {e}")
   }
 }
 
 // The log doesn't sync the note of its length. But the next command takes the end mark off the log
 // as it opens it, so if the power then fails, only the note says that the last record was finished.
-fn sync_length_note(folder: Path, fleet: Fleet) {
+fn sync_length_note(folder: Path, has_records: Bool) {
   // The log writes no note when it ends with a snapshot, which holds its own length. A blank line,
   // which the log ignores, tells the next command that the note wasn't lost.
-  if not has_note(folder) and not fleet.remembered_models().is_empty() {
-    io.save_private(note_path(folder), "\n")
-  }
+  if has_records and not has_note(folder) { io.save_private(note_path(folder), "\n") }
 
   io.sync_all([note_path(folder), folder])
 }
