@@ -155,6 +155,8 @@ Saving:
   a disk that keeps what it syncs.
 - Once the log has taken a command's event, the command is never refused, and never fails with
   "nothing was saved". An event that the log didn't take isn't applied.
+- No command opens logs that were found to be lost, and only `init` opens any that were found to be
+  missing or unfinished. Telling those from sound ones is only tested.
 - Only `compact` fails with "the log couldn't be rewritten".
 - A command that opens the log also runs the step that closes it, unless it's killed or panics.
 

@@ -52,6 +52,14 @@ fn run_locked<E>(db: Store, job: Job, decide: fn(Fleet) -> Event? fails E) -> Fl
   claim before wal.wait_synced(number) { last wal.last_seq returned latest and latest == number }
   claim before wal.write(_) { wal.last_seq never called }
 
+  // It never opens logs that look lost, and only `init` opens any that weren't begun.
+  claim before wal.open_existing(_, _, _) {
+    io.lock returned _
+      and last log_files.condition returned found
+      and found != :lost
+      and (found == :begun or job == :create)
+  }
+
   // However it ends, it doesn't leave the log as a crash would, since repairing that needs room.
   claim after wal.open_existing returned _ { wal.run_writer called }
 
