@@ -27,6 +27,11 @@ claim never uses events.apply except [events.replay, store.append]
 claim never uses events.replay except [store.open_log]
 claim never uses wal.write except [store.append]
 
+// Opening a log can start a new one, so it's only done after `run_locked` has looked at its files.
+claim never uses wal.open_existing except [store.run_locked]
+claim never uses wal.open
+claim never uses wal.open_blocking
+
 // Keeps each model's approved baselines, and matches each device to its nearest one.
 data Options {
   store: cli.File,  // the folder that holds the data
