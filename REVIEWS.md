@@ -1,4 +1,6 @@
 # Reviews
+The bugs below have since been fixed. The owner has answered the questions about a missing log.end, a
+NUL in a name and a forgotten name, as README.md says. The other questions keep their answers.
 
 ## 2027-01-07, at edee2c3 (after `drop`)
 
