@@ -81,7 +81,8 @@ contains a NUL, which no command line can give.
 It exits with 1 if it refuses a request, 2 for malformed input, 3 if the store can't be used, and 4
 if the work was done but the answer couldn't be printed. Commands take turns, and one that was cut
 off can be run again, though a `drop` that had been saved then says that there's no such model. To
-back up a store, copy its whole folder while no command is running.
+back up a store, copy its whole folder while no command is running. The log reports on standard error
+when it's created, repaired or rewritten.
 
 Every command reads the whole store into memory. With 100,000 devices of 50 settings each, and 20
 active generations for each model, `plan` takes under a second, `matches` 2 seconds and `load`
@@ -91,6 +92,17 @@ Dropping half of those devices takes under a second, but commands still read the
 compacted.
 
 ## Limits
+- A name such as `-x` looks like an option, so it needs `--` before it, as in
+  `baselines db plan -- -x`.
+- `load` takes names with the private-use characters U+10FE80 to U+10FEFF, which `pin` and `drop`
+  can't be given. On a command line, those characters stand for bytes that aren't UTF-8.
+- Two values that differ can look the same in a plan, as in `set site=café (now café)`, where one `é`
+  is a single character and the other is an `e` and an accent. Values are compared byte for byte.
+- A report that moves a device to another model drops its pins, and that notice is given only once.
+  If the answer is lost, running the report again says nothing of the move or the pins.
+- The store's files are made with mode 0600, so only the user who made them can use the store or
+  back it up.
+- A store's path can't end in `/.`, so write `db` and not `db/.`.
 - Reads may fail on a full or read-only disk. A read writes to the store's folder, to confirm that
   the log is safe, so it may exit with 3 and no answer. After a crash it does until there's room for
   a copy of the log.
