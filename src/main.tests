@@ -11,10 +11,59 @@ import ./plain { PlainStore, Reading }
 
 with scenarios
 
+// Runs a scene on a machine that has the program, but no store. The log is compacted once it has
+// grown by `compaction_bytes`, or without that, at the size that the real program uses.
+fn with_machine(compaction_bytes: Int? = none, files: [(Str, [u8])] = [], scene: fn()) {
+  if compaction_bytes is some(size) {
+    scenarios.run(() => run_command_line(size), autostart: false, files: files, scene)
+  } else {
+    scenarios.run(main, autostart: false, files: files, scene)
+  }
+}
+
 // Runs a scene on a machine that has an empty store in the folder db.
-fn with_store(scene: fn()) {
-  scenarios.run(main, autostart: false, () => {
-    expect run_command("db init").stdout == "the store is ready\n"
+fn with_store(compaction_bytes: Int? = none, scene: fn()) {
+  with_machine(compaction_bytes, () => {
+    ended = run_command("db init")
+    expect ended.exit_code == 0 and ended.stdout == "the store is ready\n"
+    scene()
+  })
+}
+
+// A store with two generations, and a device that's nearest to the first.
+fn with_small_fleet(scene: fn()) {
+  with_store(() => {
+    _ = ask("approve px rpm=1 mode=auto")
+    _ = ask("approve px rpm=2 mode=off")
+    _ = ask("report px well rpm=3 mode=auto")
+    scene()
+  })
+}
+
+// The small fleet, with two patterns and two pins.
+fn with_exceptions(scene: fn()) {
+  with_small_fleet(() => {
+    _ = ask("protect px ip 'cal.*'")
+    _ = ask("pin well rpm=7 limit=9")
+    scene()
+  })
+}
+
+// A store where px is ready to be dropped, and qx has a device that used to be a px.
+fn with_discontinued(scene: fn()) {
+  with_exceptions(() => {
+    for command in [
+      "retire px 1",
+      "retire px 2",
+      "report px dam rpm=5",
+      "approve qx rpm=6",
+      "report qx dam rpm=5",
+      "protect qx ip",
+      "pin dam level=1",
+    ] {
+      _ = ask(command)
+    }
+
     scene()
   })
 }
@@ -29,6 +78,55 @@ fn ask(arguments: Str) -> Text {
 fn expect_error(arguments: Str, exit_code: Int, message: Str) {
   expect run_command("db {arguments}")
     == CommandResult { exit_code, stderr: "baselines: {message}\n" }
+}
+
+// Leaves out the log's notes that it's being rewritten, which the plain version knows nothing of.
+fn run_quietly(arguments: Str, input: Str = "") -> CommandResult {
+  ended = run_command("db {arguments}", input: input)
+  errors = ended.stderr.lines().filter(
+    line => not line.starts_with("journal: started rewriting")
+      and not line.starts_with("journal: the log was rewritten")
+  )
+  CommandResult { ..ended, stderr: errors.map(line => "{line}\n").join("") }
+}
+
+// Commands that between them print the state of the stores above.
+const views: List<Text> = ["db generations", "db matches", "db plan well", "db exceptions"]
+
+// The exit code and the output of each of the `views`.
+fn all_views() -> List<(Int, Text)> {
+  views.map(view => {
+    ended = run_command(view)
+    (ended.exit_code, ended.stdout)
+  })
+}
+
+// Every file in the store's folder, with its bytes.
+fn store_files() -> Map<Text, List<u8>> {
+  main_host().edit_disk(disk => disk.files.filter((path, _) => path.starts_with("db/")))
+}
+
+// Fails the test if the commands change any of the store's files.
+fn check_saves_nothing(commands: fn()) {
+  before = store_files()
+  commands()
+  expect store_files() == before
+}
+
+// Both of the log's files, to see what a compaction has freed.
+fn log_bytes() -> List<u8> {
+  ["db/log.0", "db/log.1"]
+    .map(path => read_file_bytes(path) else panic("a log has two files"))
+    .join([])
+}
+
+// Adds an event to the log without a command's checks, as an earlier build might have.
+fn add_to_log(event: Event) {
+  main_host().run_function(() => {
+    var log = wal.open_blocking("db", "log", _ => true) catch e { panic("{e}") }
+    log.append(bytes.encode(event)) catch e { panic("{e}") }
+    wal.ended(log)
+  })
 }
 
 test "approvals are numbered for each model, and outlast another init" {
@@ -104,7 +202,7 @@ test "each word that a command saves is kept as it was typed, or refused" (fragm
 }
 
 test "only init makes a store" {
-  scenarios.run(main, autostart: false, files: [("full/notes", "")], () => {
+  with_machine(files: [("full/notes", "")], () => {
     expect run_command("{each("missing", "full")} approve px rpm=1") == CommandResult {
       exit_code: 3,
       stderr: "baselines: there's no store in that folder; `init` makes one\n",
@@ -181,16 +279,6 @@ test "a report with another model moves the device, and says so" {
       == "well: model changed from px to qx\nwell: qx generation 1, distance 1\n"
     expect ask("matches px") == ""
     expect_error("matches zx", 1, "there's no model zx")
-  })
-}
-
-// A store with two generations, and a device that's nearest to the first.
-fn with_small_fleet(scene: fn()) {
-  with_store(() => {
-    _ = ask("approve px rpm=1 mode=auto")
-    _ = ask("approve px rpm=2 mode=off")
-    _ = ask("report px well rpm=3 mode=auto")
-    scene()
   })
 }
 
@@ -395,13 +483,9 @@ test "a malformed list is refused, and nothing is saved" {
   with_small_fleet(() => {
     _ = ask("protect px ip")
     _ = ask("pin well rpm=7")
-    before = saved_bytes()
-    expect_error(command, 2, message)
-    expect saved_bytes() == before
+    check_saves_nothing(() => expect_error(command, 2, message))
   })
 }
-
-const views: List<Text> = ["db generations", "db matches", "db plan well", "db exceptions"]
 
 // Commands that write, and one that reads. `exception_changes` has the others that write.
 table Action    | arguments: Str {
@@ -448,7 +532,7 @@ test "a generation that a match has named survives a power cut, and keeps its nu
 }
 
 test "an init that was cut off can be run again" {
-  scenarios.run(main, autostart: false, () => {
+  with_machine(() => {
     simulate(() => { _ = run_command("db init") })
     expect run_command("db init").exit_code == 0
     expect ask("approve px rpm=1") == "px generation 1 is approved\n"
@@ -575,11 +659,6 @@ test "a log with good checksums stops the store if its events don't fit together
   })
 }
 
-// Every file in the store's folder, with its bytes.
-fn store_files() -> Map<Text, List<u8>> {
-  main_host().edit_disk(disk => disk.files.filter((path, _) => path.starts_with("db/")))
-}
-
 // What an accident, or a copy that didn't finish, leaves of a file.
 type Left = nothing | first(Size) | whole
 
@@ -596,10 +675,10 @@ fn leave(sound: Map<Text, List<u8>>, log_0: Left, log_1: Left, log_end: Left) {
 }
 
 fn expect_unusable(arguments: Str) {
-  before = store_files()
-  ended = run_command("db {arguments}")
-  expect ended.exit_code == 3 and ended.stdout == ""
-  expect store_files() == before
+  check_saves_nothing(() => {
+    ended = run_command("db {arguments}")
+    expect ended.exit_code == 3 and ended.stdout == ""
+  })
 }
 
 test "a store that lost its logs doesn't pass for a new one" {
@@ -704,8 +783,7 @@ test "a store that never held anything opens after init, whatever was cut off" {
 test "a store whose first change was cut off opens without another init" {
   set_time_limit(120s)
   compaction_bytes = each(1, small_compaction_bytes)
-  scenarios.run(() => run_command_line(compaction_bytes), autostart: false, () => {
-    expect run_command("db init").exit_code == 0
+  with_store(compaction_bytes, () => {
     simulate(() => { _ = run_command("db approve px rpm=1") })
     power_loss()
     expect run_command("db approve px rpm=1").stdout == "px generation 1 is approved\n"
@@ -777,8 +855,7 @@ test "a log with no records needs no log.end" {
 }
 
 test "a first change that compacts the log leaves a log.end, which outlasts a power cut" {
-  scenarios.run(() => run_command_line(1), autostart: false, () => {
-    expect run_command("db init").exit_code == 0
+  with_store(compaction_bytes: 1, () => {
     expect run_command("db approve px rpm=1").exit_code == 0
     power_loss()
     expect ask("generations") == "px generation 1: active, 1 setting\n"
@@ -861,12 +938,10 @@ const no_device_given: Text =
   "DEVICE: can't contain `=`; the device's name seems to be missing (see --help)"
 
 test "a forgotten name isn't taken from the first setting" {
-  with_store(() => {
-    before = store_files()
+  with_store(() => check_saves_nothing(() => {
     expect_error("approve rpm=1400 mode=auto", 2, no_model_given)
     expect_error("report PX rpm=1400 mode=auto", 2, no_device_given)
-    expect store_files() == before
-  })
+  }))
 }
 
 type WordPart = Text where it.size <= 4 and it.bytes.all(byte => byte is ' ' | '.'..='~')
@@ -877,21 +952,10 @@ test "whatever the settings are, a command that lacks a name is malformed" (
 ) {
   (start, message) =
     each(("approve", no_model_given), ("report", no_model_given), ("report px", no_device_given))
-  with_small_fleet(() => {
-    before = store_files()
+  with_small_fleet(() => check_saves_nothing(() => {
     expect_error("{start} '{name}={value}' mode=auto", 2, message)
     if start != "report" { expect_error("{start} '{name}={value}'", 2, message) }
-    expect store_files() == before
-  })
-}
-
-// Adds an event to the log without a command's checks, as an earlier build might have.
-fn add_to_log(event: Event) {
-  main_host().run_function(() => {
-    var log = wal.open_blocking("db", "log", _ => true) catch e { panic("{e}") }
-    log.append(bytes.encode(event)) catch e { panic("{e}") }
-    wal.ended(log)
-  })
+  }))
 }
 
 test "names with an equals sign that are already saved can be moved, retired and dropped" {
@@ -931,7 +995,6 @@ const nul_refusal: Text = "can't contain a NUL, which no command line can give"
 
 test "load refuses a device whose name is padded with a NUL" {
   with_store(() => {
-    before = store_files()
     write_file(
       "reports",
       [
@@ -939,8 +1002,7 @@ test "load refuses a device whose name is padded with a NUL" {
         `{"device": "dam-2\u0000", "model": "PX", "settings": {"rpm": "900"}}`,
       ].join("\n"),
     )
-    expect_error("load reports", 2, "line 2: \"device\": {nul_refusal}")
-    expect store_files() == before
+    check_saves_nothing(() => expect_error("load reports", 2, "line 2: \"device\": {nul_refusal}"))
   })
 }
 
@@ -956,11 +1018,10 @@ test "load takes any text in a setting, but only a name that a command line can 
   ) else panic("there are four parts")
   line = "\{\"device\":{device},\"model\":{model},\"settings\":\{{name}:{value}}}"
   with_small_fleet(() => {
-    before = store_files()
     write_file("reports", "{two_reports}\n{line}")
     if place is "device" | "model" and text.bytes.has(0) {
-      expect_error("load reports", 2, "line 4: \"{place}\": {nul_refusal}")
-      expect store_files() == before
+      message = "line 4: \"{place}\": {nul_refusal}"
+      check_saves_nothing(() => expect_error("load reports", 2, message))
     } else {
       expect ask("load reports").lines().size == 3
     }
@@ -992,20 +1053,14 @@ test "load takes odd names and settings, and they outlast an emptied log.end" {
   })
 }
 
-fn saved_bytes() -> List<u8> {
-  ["db/log.0", "db/log.1"]
-    .map(path => read_file_bytes(path) else panic("a log has two files"))
-    .join([])
-}
-
 test "compaction drops replaced reports, and a retired number stays used" {
   with_small_fleet(() => {
     _ = ask("report px well rpm=outdated")
     _ = ask("report px well rpm=2")
     _ = ask("retire px 2")
-    expect saved_bytes().contains("outdated")
+    expect log_bytes().contains("outdated")
     expect ask("compact") == "the store is compacted\n"
-    expect not saved_bytes().contains("outdated")
+    expect not log_bytes().contains("outdated")
     expect ask("matches") == "well: px generation 1, distance 2\n"
     expect ask("approve px rpm=9") == "px generation 3 is approved\n"
   })
@@ -1044,13 +1099,12 @@ const small_compaction_bytes = 800
 
 // A store that any of the `growing` commands will compact.
 fn with_compaction_near(scene: fn()) {
-  scenarios.run(() => run_command_line(small_compaction_bytes), autostart: false, () => {
-    expect run_command("db init").exit_code == 0
+  with_store(compaction_bytes: small_compaction_bytes, () => {
     _ = ask("approve px rpm=1")
     _ = ask("approve {long_name} rpm=1")
     _ = ask("report px well rpm=outdated")
     _ = ask("report px well rpm=2")
-    expect saved_bytes().contains("outdated")
+    expect log_bytes().contains("outdated")
     scene()
   })
 }
@@ -1064,7 +1118,7 @@ const growing: List<Text> = [
 test "a command that makes the log grow enough compacts it" {
   with_compaction_near(() => {
     _ = ask(growing[each(0..growing.size)])
-    expect not saved_bytes().contains("outdated")
+    expect not log_bytes().contains("outdated")
   })
 }
 
@@ -1088,7 +1142,7 @@ test "a load that compacts a large log frees the old one" {
     _ = ask("drop PX")
     write_large_report("QX", "live", large_bytes)
     expect run_command("db load reports").exit_code == 0
-    expect saved_bytes().size < large_bytes + 1000
+    expect log_bytes().size < large_bytes + 1000
   })
 }
 
@@ -1104,7 +1158,7 @@ test "any command that compacts a large log has freed the old one when it ends" 
 
     ended = run_command("db {command}")
     expect ended.exit_code == exit_code
-    expect saved_bytes().size < 1000 and not saved_bytes().contains("scrapped")
+    expect log_bytes().size < 1000 and not log_bytes().contains("scrapped")
   })
 }
 
@@ -1133,19 +1187,12 @@ test "a compaction that fails doesn't fail the command, and the next one tries a
     set_disk_fault(:error_after(6))  // That's enough syncs to save the record, but not to compact.
     ended = run_command("db {growing[0]}")
     expect ended.exit_code == 0 and ended.stdout == "px generation 2 is approved\n"
-    expect ended.stderr.contains("compaction failed") and saved_bytes().contains("outdated")
+    expect ended.stderr.contains("compaction failed") and log_bytes().contains("outdated")
 
     set_disk_fault(:ok)
     power_loss()
     expect run_command("db matches").stdout == "well: px generation 2, distance 1\n"
-    expect not saved_bytes().contains("outdated")
-  })
-}
-
-fn all_views() -> List<(Int, Text)> {
-  views.map(view => {
-    ended = run_command(view)
-    (ended.exit_code, ended.stdout)
+    expect not log_bytes().contains("outdated")
   })
 }
 
@@ -1184,14 +1231,6 @@ test "whatever fails, a command says truly whether it saved" {
 test "whatever fails, a command that compacts the log says truly whether it saved" {
   set_time_limit(120s)
   with_compaction_near(() => check_says_what_happened("db {growing[each(0..growing.size)]}"))
-}
-
-fn with_exceptions(scene: fn()) {
-  with_small_fleet(() => {
-    _ = ask("protect px ip 'cal.*'")
-    _ = ask("pin well rpm=7 limit=9")
-    scene()
-  })
 }
 
 const exception_changes: List<Text> = [
@@ -1275,25 +1314,6 @@ test "a discontinued model is dropped with its devices" {
   })
 }
 
-// A store where px is ready to be dropped, and qx has a device that used to be a px.
-fn with_discontinued(scene: fn()) {
-  with_exceptions(() => {
-    for command in [
-      "retire px 1",
-      "retire px 2",
-      "report px dam rpm=5",
-      "approve qx rpm=6",
-      "report qx dam rpm=5",
-      "protect qx ip",
-      "pin dam level=1",
-    ] {
-      _ = ask(command)
-    }
-
-    scene()
-  })
-}
-
 test "a dropped model and its devices are unknown, and the others are as they were" {
   with_discontinued(() => {
     lists = ["generations", "matches", "exceptions"]
@@ -1353,7 +1373,7 @@ test "a model that has only devices can be dropped, and a compaction leaves no t
     _ = ask("report 'old px' well rpm=1")
     expect ask("drop 'old px'") == "\"old px\" is dropped: 0 generations, 1 device\n"
     _ = ask("compact")
-    expect ask("matches") == "" and not saved_bytes().contains("old px")
+    expect ask("matches") == "" and not log_bytes().contains("old px")
     expect ask("approve 'old px' rpm=1") == "\"old px\" generation 1 is approved\n"
   })
 }
@@ -1372,9 +1392,7 @@ test "a drop that's refused or malformed saves nothing" {
     for rpm in 1..=4 { _ = ask("approve 'p x' rpm={rpm}") }
     for number in [1, 4] { _ = ask("retire 'p x' {number}") }
     for model in ["mistyped", "'p x'"] { _ = ask("report {model} well") }
-    before = saved_bytes()
-    expect_error(command, exit_code, message)
-    expect saved_bytes() == before
+    check_saves_nothing(() => expect_error(command, exit_code, message))
   })
 }
 
@@ -1382,10 +1400,10 @@ test "a compaction frees what a dropped model held" {
   with_discontinued(() => {
     held = ["mode", "cal.*", "well", "limit"]
     if each(false, true) { _ = ask("compact") }
-    expect held.all(word => saved_bytes().contains(word))
+    expect held.all(word => log_bytes().contains(word))
     _ = ask("drop px")
     _ = ask("compact")
-    expect not held.any(word => saved_bytes().contains(word))
+    expect not held.any(word => log_bytes().contains(word))
   })
 }
 
@@ -1416,10 +1434,9 @@ test "whatever fails during a compaction, a dropped model stays dropped, and kee
 
 // A store that dropping the model with the long name will compact.
 fn with_compacting_drop(scene: fn()) {
-  scenarios.run(() => run_command_line(small_compaction_bytes), autostart: false, () => {
-    expect run_command("db init").exit_code == 0
+  with_store(compaction_bytes: small_compaction_bytes, () => {
     _ = ask("report {long_name} well rpm=scrapped")
-    expect saved_bytes().contains("scrapped")
+    expect log_bytes().contains("scrapped")
     scene()
   })
 }
@@ -1427,7 +1444,7 @@ fn with_compacting_drop(scene: fn()) {
 test "a drop that makes the log grow enough frees its own model's space" {
   with_compacting_drop(() => {
     _ = ask("drop {long_name}")
-    expect not saved_bytes().contains("scrapped")
+    expect not log_bytes().contains("scrapped")
   })
 }
 
@@ -1453,18 +1470,7 @@ test "a drop can run beside a command that needs the model, or would keep it ali
 type Move = run(plain.Request) | power_cut
 type Moves = List<Move> where it.size <= 25
 
-// Leaves out the log's notes that it's being rewritten, which the plain version knows nothing of.
-fn run_quietly(arguments: Str, input: Str = "") -> CommandResult {
-  ended = run_command("db {arguments}", input: input)
-  errors = ended.stderr.lines().filter(
-    line => not line.starts_with("journal: started rewriting")
-      and not line.starts_with("journal: the log was rewritten")
-  )
-  CommandResult { ..ended, stderr: errors.map(line => "{line}\n").join("") }
-}
-
 fn check_against_plain(moves: [Move]) {
-  expect run_command("db init").exit_code == 0
   var expected = PlainStore.new()
   for move in moves {
     match move {
@@ -1484,14 +1490,14 @@ fn check_against_plain(moves: [Move]) {
 
 test "any series of commands agrees with a plain version" (moves: Moves) {
   set_time_limit(120s)
-  scenarios.run(main, autostart: false, () => check_against_plain(moves))
+  with_store(() => check_against_plain(moves))
 }
 
 test "any series of commands agrees with a plain version, though the log keeps being compacted" (
   moves: Moves,
 ) {
   set_time_limit(120s)
-  scenarios.run(() => run_command_line(1), autostart: false, () => check_against_plain(moves))
+  with_store(compaction_bytes: 1, () => check_against_plain(moves))
 }
 
 // From an empty store, most patterns and pins are refused for want of a generation or a device.
@@ -1511,7 +1517,7 @@ test "any series of commands on a fleet with exceptions agrees with a plain vers
   moves: Moves,
 ) {
   set_time_limit(120s)
-  scenarios.run(main, autostart: false, () => check_against_plain(settled_fleet + moves))
+  with_store(() => check_against_plain(settled_fleet + moves))
 }
 
 // Random series seldom retire all of a model's generations and then drop it.
@@ -1520,7 +1526,7 @@ test "any series of commands after a drop agrees with a plain version" (moves: M
   dropping: List<Move> = [:run(:retire(:px, 1)), :run(:drop(:px))]
   half = moves.size / 2
   series = settled_fleet + dropping + moves[..half] + [:run(:compact)] + moves[half..]
-  scenarios.run(main, autostart: false, () => check_against_plain(series))
+  with_store(() => check_against_plain(series))
 }
 
 // Random series seldom have many generations, or a load that mixes new, moved and settled devices.
@@ -1544,5 +1550,5 @@ test "a long series with a mixed load agrees with a plain version" {
     :power_cut,
     :run(:approve(:px, [:low, :low, :low])),
   ])
-  scenarios.run(main, autostart: false, () => check_against_plain(moves))
+  with_store(() => check_against_plain(moves))
 }
