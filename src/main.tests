@@ -24,7 +24,7 @@ fn with_machine(compaction_bytes: Int? = none, files: [(Str, [u8])] = [], scene:
 // Runs a scene on a machine that has an empty store in the folder db.
 fn with_store(compaction_bytes: Int? = none, scene: fn()) {
   with_machine(compaction_bytes, () => {
-    ended = run_command("db init")
+    ended = run_db("init")
     expect ended.exit_code == 0 and ended.stdout == "the store is ready\n"
     scene()
   })
@@ -68,21 +68,23 @@ fn with_discontinued(scene: fn()) {
   })
 }
 
+// Runs a command on the store in db. No helper's `arguments` include that folder.
+fn run_db(arguments: Str, input: Str = "") -> CommandResult { run_command("db {arguments}", input) }
+
 // Runs a command that has to succeed, and returns what it printed.
 fn ask(arguments: Str) -> Text {
-  ended = run_command("db {arguments}")
+  ended = run_db(arguments)
   expect ended == CommandResult { stdout: ended.stdout }
   ended.stdout
 }
 
 fn expect_error(arguments: Str, exit_code: Int, message: Str) {
-  expect run_command("db {arguments}")
-    == CommandResult { exit_code, stderr: "baselines: {message}\n" }
+  expect run_db(arguments) == CommandResult { exit_code, stderr: "baselines: {message}\n" }
 }
 
 // Leaves out the log's notes that it's being rewritten, which the plain version knows nothing of.
 fn run_quietly(arguments: Str, input: Str = "") -> CommandResult {
-  ended = run_command("db {arguments}", input: input)
+  ended = run_db(arguments, input)
   errors = ended.stderr.lines().filter(
     line => not line.starts_with("journal: started rewriting")
       and not line.starts_with("journal: the log was rewritten")
@@ -91,14 +93,24 @@ fn run_quietly(arguments: Str, input: Str = "") -> CommandResult {
 }
 
 // Commands that between them print the state of the stores above.
-const views: List<Text> = ["db generations", "db matches", "db plan well", "db exceptions"]
+const views: List<Text> = ["generations", "matches", "plan well", "exceptions"]
 
 // The exit code and the output of each of the `views`.
 fn all_views() -> List<(Int, Text)> {
   views.map(view => {
-    ended = run_command(view)
+    ended = run_db(view)
     (ended.exit_code, ended.stdout)
   })
+}
+
+// Tries a kill, a power cut and a failing disk at each of the command's file operations.
+fn check_whole_or_not_at_all(arguments: Str, input: Str = "") {
+  check_all_or_nothing("db {arguments}", input, reads: views.map(view => "db {view}"))
+}
+
+// Runs two commands at once, and checks that they act as if one ran after the other.
+fn check_take_turns(first: Str, second: Str) {
+  check_concurrent("db {first}", "db {second}", reads: views.map(view => "db {view}"))
 }
 
 // Every file in the store's folder, with its bytes.
@@ -161,7 +173,7 @@ test "malformed settings are refused" {
     expect_error("approve px rpm", 2, "expected NAME=VALUE, but got rpm")
     expect_error("approve px =1", 2, "a setting's name can't be empty")
     expect_error("approve px rpm=1 rpm=2", 2, "the setting rpm is given twice")
-    expect run_command("db approve '' rpm=1").exit_code == 2
+    expect run_db("approve '' rpm=1").exit_code == 2
     expect ask("generations") == ""
   })
 }
@@ -191,12 +203,12 @@ test "each word that a command saves is kept as it was typed, or refused" (fragm
   )
   with_store(() => {
     if command.starts_with("report") { _ = ask("approve px b=1") }
-    before = run_command("db {view}")
-    ended = run_command("db {command}")
+    before = run_db(view)
+    ended = run_db(command)
     if typed.utf8() == word {
       expect ended.exit_code == 0 and ask(view).contains(output.shown(word))
     } else {
-      expect ended.exit_code == 2 and run_command("db {view}") == before
+      expect ended.exit_code == 2 and run_db(view) == before
     }
   })
 }
@@ -364,7 +376,7 @@ const dam_2: Text = `{"device": "dam-2", "model": "PX", "settings": {"rpm": "140
 test "a site keeps its own address, calibration and speed" {
   with_store(() => {
     expect ask("approve PX rpm=1400 mode=auto") == "PX generation 1 is approved\n"
-    expect run_command("db load -", input: "{well_7}\n{dam_2}\n") == CommandResult {
+    expect run_db("load -", input: "{well_7}\n{dam_2}\n") == CommandResult {
       stdout: "well-7: PX generation 1, distance 4\ndam-2: PX generation 1, distance 3\n",
     }
 
@@ -378,7 +390,7 @@ test "a site keeps its own address, calibration and speed" {
 
       """
     expect_error("approve PX rpm=1500 cal.flow=1", 1, "cal.flow is protected for PX")
-    expect run_command("db load -", input: "{well_7_moved}\n{dam_2}\n") == CommandResult {
+    expect run_db("load -", input: "{well_7_moved}\n{dam_2}\n") == CommandResult {
       stdout: """
         well-7: model changed from PX to QX, 1 unpinned
         well-7: QX has no active generation
@@ -487,25 +499,27 @@ test "a malformed list is refused, and nothing is saved" {
   })
 }
 
-// Commands that write, and one that reads. `exception_changes` has the others that write.
+// Some commands to try on the small fleet, of which only `plan` just reads. Those that need more
+// have tests of their own: `load` needs input, `drop` a retired model, and `exception_changes`
+// patterns and pins.
 table Action    | arguments: Str {
-  approve       | "db approve px rpm=3 mode=auto"
-  approve_other | "db approve px rpm=4 mode=auto"
-  retire        | "db retire px 1"
-  report        | "db report px well rpm=2"
-  compact       | "db compact"
-  plan          | "db plan well"
+  approve       | "approve px rpm=3 mode=auto"
+  approve_other | "approve px rpm=4 mode=auto"
+  retire        | "retire px 1"
+  report        | "report px well rpm=2"
+  compact       | "compact"
+  plan          | "plan well"
 }
 
 test "whatever fails, a command happens whole or not at all" {
   set_time_limit(120s)
   action: Action = each(:approve, :retire, :report)
-  with_small_fleet(() => check_all_or_nothing(action.arguments, reads: views))
+  with_small_fleet(() => check_whole_or_not_at_all(action.arguments))
 }
 
 test "two commands at once act as if one ran after the other" (first: Action, second: Action) {
   set_time_limit(120s)
-  with_small_fleet(() => check_concurrent(first.arguments, second.arguments, reads: views))
+  with_small_fleet(() => check_take_turns(first.arguments, second.arguments))
 }
 
 test "a generation that a match has named survives a power cut, and keeps its number" {
@@ -513,15 +527,15 @@ test "a generation that a match has named survives a power cut, and keeps its nu
   with_small_fleet(() => {
     var answers = ""
     simulate(() => {
-      answers.add(run_command(Action.approve.arguments).stdout)
-      answers.add(run_command("db matches").stdout)
+      answers.add(run_db(Action.approve.arguments).stdout)
+      answers.add(run_db("matches").stdout)
     })
 
     // If the approval was killed before its sync, this reads a record that isn't on the disk yet.
-    answers.add(run_command("db plan well").stdout)
+    answers.add(run_db("plan well").stdout)
     power_loss()
 
-    next = run_command("db approve px rpm=9").stdout
+    next = run_db("approve px rpm=9").stdout
     if answers.contains("generation 3") {
       expect next == "px generation 4 is approved\n"
       expect ask("show px 3") == "px generation 3: active, 2 settings\n  mode=auto\n  rpm=3\n"
@@ -533,8 +547,8 @@ test "a generation that a match has named survives a power cut, and keeps its nu
 
 test "an init that was cut off can be run again" {
   with_machine(() => {
-    simulate(() => { _ = run_command("db init") })
-    expect run_command("db init").exit_code == 0
+    simulate(() => { _ = run_db("init") })
+    expect run_db("init").exit_code == 0
     expect ask("approve px rpm=1") == "px generation 1 is approved\n"
     power_loss()
     expect ask("generations") == "px generation 1: active, 1 setting\n"
@@ -544,18 +558,18 @@ test "an init that was cut off can be run again" {
 test "a full disk refuses an approval, and uses up no number" {
   with_small_fleet(() => {
     set_disk_fault(:full)
-    refused = run_command(Action.approve.arguments)
+    refused = run_db(Action.approve.arguments)
     expect refused.exit_code == 3 and refused.stdout == ""
     expect refused.stderr.contains("nothing was saved")
 
     // The log now has to be copied before it can be trusted, and there's no room for that.
-    unanswered = run_command("db matches")
+    unanswered = run_db("matches")
     expect unanswered.exit_code == 3 and unanswered.stdout == ""
     expect unanswered.stderr.contains("the disk didn't confirm")
 
     set_disk_fault(:ok)
-    expect run_command("db matches").stdout == "well: px generation 1, distance 1\n"
-    expect run_command("db approve px rpm=9").stdout == "px generation 3 is approved\n"
+    expect run_db("matches").stdout == "well: px generation 1, distance 1\n"
+    expect run_db("approve px rpm=9").stdout == "px generation 3 is approved\n"
   })
 }
 
@@ -587,7 +601,7 @@ test "damage to the newest approval stops the store, so that its number isn't re
     write_file("db/log.0", log)
 
     for command in ["approve px rpm=9", "matches", "init"] {
-      refused = run_command("db {command}")
+      refused = run_db(command)
       expect refused.exit_code == 3 and refused.stdout == "" and refused.stderr.contains(harm)
     }
   })
@@ -606,7 +620,7 @@ fn check_damage_after_power_cut(meanwhile: fn()) {
       write_file(path, log)
     }
 
-    refused = run_command("db approve px rpm=9")
+    refused = run_db("approve px rpm=9")
     expect refused.stdout == "" and refused.exit_code == 3
     expect refused.stderr.contains("is damaged") or refused.stderr.contains("is cut short")
   })
@@ -619,7 +633,7 @@ test "a damaged approval isn't taken for an unfinished write after a refusal and
 test "however the next command ends, a confirmed approval never passes for an unfinished write" {
   set_time_limit(120s)
   command = each("init", "matches", "retire px 9", "retire px 1", "report px well", "compact")
-  check_damage_after_power_cut(() => simulate(() => { _ = run_command("db {command}") }))
+  check_damage_after_power_cut(() => simulate(() => { _ = run_db(command) }))
 }
 
 const damaged_bytes = 400  // The rest of so small a log is padding.
@@ -651,7 +665,7 @@ test "a log with good checksums stops the store if its events don't fit together
   with_small_fleet(() => {
     add_to_log(event)
     for command in ["approve px rpm=9", "matches", "compact", "init"] {
-      refused = run_command("db {command}")
+      refused = run_db(command)
       expect refused.exit_code == 3
         and refused.stdout == ""
         and refused.stderr.contains("can't open the store")
@@ -676,7 +690,7 @@ fn leave(sound: Map<Text, List<u8>>, log_0: Left, log_1: Left, log_end: Left) {
 
 fn expect_unusable(arguments: Str) {
   check_saves_nothing(() => {
-    ended = run_command("db {arguments}")
+    ended = run_db(arguments)
     expect ended.exit_code == 3 and ended.stdout == ""
   })
 }
@@ -724,7 +738,7 @@ test "however the logs are cut, a folder that has a log.end never gives out gene
       }
 
       before = store_files()
-      ended = run_command("db approve px a=new")
+      ended = run_db("approve px a=new")
       if ended.exit_code == 0 {
         expect not ended.stdout.contains("generation 1")
       } else {
@@ -747,7 +761,7 @@ test "only init starts a store from the logs that an unfinished init leaves" {
   with_store(() => {
     leave(store_files(), log_0, log_1, :nothing)
     for command in ["matches", "approve px rpm=1", "compact"] { expect_unusable(command) }
-    expect run_command("db init").exit_code == 0
+    expect run_db("init").exit_code == 0
     expect ask("approve px rpm=1") == "px generation 1 is approved\n"
   })
 }
@@ -784,9 +798,9 @@ test "a store whose first change was cut off opens without another init" {
   set_time_limit(120s)
   compaction_bytes = each(1, small_compaction_bytes)
   with_store(compaction_bytes, () => {
-    simulate(() => { _ = run_command("db approve px rpm=1") })
+    simulate(() => { _ = run_db("approve px rpm=1") })
     power_loss()
-    expect run_command("db approve px rpm=1").stdout == "px generation 1 is approved\n"
+    expect run_db("approve px rpm=1").stdout == "px generation 1 is approved\n"
   })
 }
 
@@ -795,11 +809,11 @@ test "a store that's empty because everything was dropped opens, whatever was cu
   with_store(() => {
     for command in ["report px well", "drop px"] { _ = ask(command) }
     simulate(() => {
-      for _ in 0..2 { _ = run_command("db compact") }
+      for _ in 0..2 { _ = run_db("compact") }
     })
 
     if each(false, true) { power_loss() }
-    expect run_command("db approve px rpm=1").stdout == "px generation 1 is approved\n"
+    expect run_db("approve px rpm=1").stdout == "px generation 1 is approved\n"
   })
 }
 
@@ -809,7 +823,7 @@ test "a copy that lacks log.end warns that generations may be missing" {
   with_store(() => {
     for rpm in [1400, 1500] { _ = ask("approve PX rpm={rpm}") }
     leave(store_files(), :first(55), :nothing, :nothing)
-    expect run_command("db generations")
+    expect run_db("generations")
       == CommandResult { stdout: "PX generation 1: active, 1 setting\n", stderr: note_warning }
   })
 }
@@ -856,7 +870,7 @@ test "a log with no records needs no log.end" {
 
 test "a first change that compacts the log leaves a log.end, which outlasts a power cut" {
   with_store(compaction_bytes: 1, () => {
-    expect run_command("db approve px rpm=1").exit_code == 0
+    expect run_db("approve px rpm=1").exit_code == 0
     power_loss()
     expect ask("generations") == "px generation 1: active, 1 setting\n"
 
@@ -874,7 +888,7 @@ const two_reports = """
 test "load records many reports, from a file or from standard input" {
   with_small_fleet(() => {
     write_file("reports", two_reports)
-    expect run_command("db load {each("reports", "-")}", input: two_reports) == CommandResult {
+    expect run_db("load {each("reports", "-")}", input: two_reports) == CommandResult {
       stdout: "well: px generation 2, distance 0\n\"north dam\": px generation 1, distance 1\n",
     }
 
@@ -884,10 +898,10 @@ test "load records many reports, from a file or from standard input" {
 
 test "a load with no reports changes nothing" {
   with_small_fleet(() => {
-    before = views.map(view => run_command(view))
+    before = views.map(view => run_db(view))
     write_file("reports", each("", "\n \n"))
     expect ask("load reports") == ""
-    expect views.map(view => run_command(view)) == before
+    expect views.map(view => run_db(view)) == before
     expect ask("approve px rpm=9") == "px generation 3 is approved\n"
   })
 }
@@ -920,7 +934,7 @@ test "whatever is wrong with a line, the message names that line alone" (name: T
   member = "{json.encode(name)}:1"
   bad = each("\{{fields},{member}}", "\{{member}}", "\{\"settings\":\{{member}}}", member)
   with_store(() => {
-    refused = run_command("db load -", input: "{two_reports}\n{bad}")
+    refused = run_db("load -", input: "{two_reports}\n{bad}")
     expect refused.exit_code == 2 and refused.stderr.starts_with("baselines: line 4: ")
     expect refused.stderr.count("line ") == 1
   })
@@ -928,7 +942,7 @@ test "whatever is wrong with a line, the message names that line alone" (name: T
 
 test "whatever fails, a load keeps all of its reports or none" {
   set_time_limit(120s)
-  with_small_fleet(() => check_all_or_nothing("db load -", input: two_reports, reads: views))
+  with_small_fleet(() => check_whole_or_not_at_all("load -", input: two_reports))
 }
 
 const no_model_given: Text =
@@ -966,7 +980,7 @@ test "names with an equals sign that are already saved can be moved, retired and
       settings: Map.of_pairs([("a", "1")]),
     }))
 
-    expect run_command("db compact").exit_code == 0
+    expect run_db("compact").exit_code == 0
     for model in ["px", "m=1"] {
       write_file("reports", "\{\"device\": \"d=1\", \"model\": \"{model}\", \"settings\": \{}}")
       _ = ask("load reports")
@@ -1031,7 +1045,7 @@ test "load takes any text in a setting, but only a name that a command line can 
 test "a store that already has names with a NUL still opens" {
   with_small_fleet(() => {
     add_to_log(:reported([Report { device: "dam\u{0}", model: "qx\u{0}", settings: Map() }]))
-    expect run_command("db compact").exit_code == 0
+    expect run_db("compact").exit_code == 0
     expect ask("matches") == """
       well: px generation 1, distance 1
       "dam\\u\{0}": "qx\\u\{0}" has no active generation
@@ -1049,7 +1063,7 @@ test "load takes odd names and settings, and they outlast an emptied log.end" {
     answer = "\"CN=lift-1\": PX has no active generation\n"
     expect ask("load reports") == answer
     write_file("db/log.end", "")
-    expect run_command("db matches") == CommandResult { stdout: answer, stderr: note_warning }
+    expect run_db("matches") == CommandResult { stdout: answer, stderr: note_warning }
   })
 }
 
@@ -1082,10 +1096,10 @@ test "whatever fails during a compaction, nothing is lost" {
   set_time_limit(120s)
   with_small_fleet(() => {
     _ = ask("retire px 2")
-    before = views.map(view => run_command(view).stdout)
-    simulate(() => { _ = run_command("db compact") })
-    expect views.map(view => run_command(view).stdout) == before
-    expect run_command("db approve px rpm=9").stdout == "px generation 3 is approved\n"
+    before = views.map(view => run_db(view).stdout)
+    simulate(() => { _ = run_db("compact") })
+    expect views.map(view => run_db(view).stdout) == before
+    expect run_db("approve px rpm=9").stdout == "px generation 3 is approved\n"
     power_loss()
     expect ask("show px 3") == "px generation 3: active, 1 setting\n  rpm=9\n"
   })
@@ -1141,7 +1155,7 @@ test "a load that compacts a large log frees the old one" {
     _ = ask("load reports")
     _ = ask("drop PX")
     write_large_report("QX", "live", large_bytes)
-    expect run_command("db load reports").exit_code == 0
+    expect run_db("load reports").exit_code == 0
     expect log_bytes().size < large_bytes + 1000
   })
 }
@@ -1156,7 +1170,7 @@ test "any command that compacts a large log has freed the old one when it ends" 
     add_to_log(:reported([Report { device: "PX-1", model: "PX", settings }]))
     add_to_log(:dropped(Removal { model: "PX", last_number: 0 }))
 
-    ended = run_command("db {command}")
+    ended = run_db(command)
     expect ended.exit_code == exit_code
     expect log_bytes().size < 1000 and not log_bytes().contains("scrapped")
   })
@@ -1173,41 +1187,41 @@ test "a compaction that comes due writes the fleet once" {
 
 test "whatever fails, a command that compacts the log happens whole or not at all" {
   set_time_limit(120s)
-  with_compaction_near(() => check_all_or_nothing("db {growing[0]}", reads: views))
+  with_compaction_near(() => check_whole_or_not_at_all(growing[0]))
 }
 
 test "a command that compacts the log can run beside another" {
   set_time_limit(120s)
   other: Action = each(:approve, :report, :compact, :plan)
-  with_compaction_near(() => check_concurrent("db {growing[0]}", other.arguments, reads: views))
+  with_compaction_near(() => check_take_turns(growing[0], other.arguments))
 }
 
 test "a compaction that fails doesn't fail the command, and the next one tries again" {
   with_compaction_near(() => {
     set_disk_fault(:error_after(6))  // That's enough syncs to save the record, but not to compact.
-    ended = run_command("db {growing[0]}")
+    ended = run_db(growing[0])
     expect ended.exit_code == 0 and ended.stdout == "px generation 2 is approved\n"
     expect ended.stderr.contains("compaction failed") and log_bytes().contains("outdated")
 
     set_disk_fault(:ok)
     power_loss()
-    expect run_command("db matches").stdout == "well: px generation 2, distance 1\n"
+    expect run_db("matches").stdout == "well: px generation 2, distance 1\n"
     expect not log_bytes().contains("outdated")
   })
 }
 
 // Runs a command that changes the store under each fault, and checks that what it says is so.
 // `repeat_exit_code` is what it exits with if it's run again after it was saved.
-fn check_says_what_happened(command: Str, repeat_exit_code: Int = 0) {
+fn check_says_what_happened(arguments: Str, repeat_exit_code: Int = 0) {
   before = all_views()
-  ended = simulate(() => run_command(command))
+  ended = simulate(() => run_db(arguments))
   says_done = ended.exit_code == 0
     or ended.stdout != ""
     or (ended.exit_code == 4 and ended.stderr.contains("done, but the output was lost"))
   if says_done { power_loss() }
   now = all_views()
 
-  expect run_command(command).exit_code == if now == before { 0 } else { repeat_exit_code }
+  expect run_db(arguments).exit_code == if now == before { 0 } else { repeat_exit_code }
   after = all_views()
   expect after != before
 
@@ -1230,21 +1244,21 @@ test "whatever fails, a command says truly whether it saved" {
 
 test "whatever fails, a command that compacts the log says truly whether it saved" {
   set_time_limit(120s)
-  with_compaction_near(() => check_says_what_happened("db {growing[each(0..growing.size)]}"))
+  with_compaction_near(() => check_says_what_happened(growing[each(0..growing.size)]))
 }
 
 const exception_changes: List<Text> = [
-  "db protect px gateway 'net.*'",
-  "db unprotect px ip 'cal.*'",
-  "db pin well rpm=8 level=1",
-  "db unpin well rpm limit",
-  "db report qx well",
+  "protect px gateway 'net.*'",
+  "unprotect px ip 'cal.*'",
+  "pin well rpm=8 level=1",
+  "unpin well rpm limit",
+  "report qx well",
 ]
 
 test "whatever fails, patterns and pins change whole or not at all" {
   set_time_limit(120s)
   command = exception_changes[each(0..exception_changes.size)]
-  with_exceptions(() => check_all_or_nothing(command, reads: views))
+  with_exceptions(() => check_whole_or_not_at_all(command))
 }
 
 test "whatever fails, patterns and pins that were confirmed survive a power cut" {
@@ -1257,7 +1271,7 @@ test "whatever fails during a compaction, patterns and pins survive" {
   set_time_limit(120s)
   with_exceptions(() => {
     before = all_views()
-    simulate(() => { _ = run_command("db compact") })
+    simulate(() => { _ = run_db("compact") })
     power_loss()
     expect all_views() == before
   })
@@ -1273,7 +1287,7 @@ test "two commands at once never both win a clash, or lose each other's change" 
     ("pin well level=1", "report qx well"),
     ("pin well level=1", "compact"),
   )
-  with_exceptions(() => check_concurrent("db {first}", "db {second}", reads: views))
+  with_exceptions(() => check_take_turns(first, second))
 }
 
 const three_devices: List<Text> = [
@@ -1290,7 +1304,7 @@ const two_reused: List<Text> = [
 test "a discontinued model is dropped with its devices" {
   with_store(() => {
     expect ask("approve PX rpm=1400") == "PX generation 1 is approved\n"
-    expect run_command("db load -", input: three_devices.join("\n")) == CommandResult {
+    expect run_db("load -", input: three_devices.join("\n")) == CommandResult {
       stdout: """
         well-7: PX generation 1, distance 0
         dam-2: PX generation 1, distance 1
@@ -1303,7 +1317,7 @@ test "a discontinued model is dropped with its devices" {
     expect ask("retire PX 1") == "PX generation 1 is retired\n"
     expect ask("drop PX") == "PX is dropped: 1 generation, 2 devices\n"
     expect_error("show PX 1", 1, "there's no PX generation 1")
-    expect run_command("db load -", input: two_reused.join("\n")) == CommandResult {
+    expect run_db("load -", input: two_reused.join("\n")) == CommandResult {
       stdout: """
         lift-1: model changed from QX to RX
         well-7: RX has no active generation
@@ -1409,13 +1423,13 @@ test "a compaction frees what a dropped model held" {
 
 test "whatever fails, a model is dropped whole or not at all" {
   set_time_limit(120s)
-  with_discontinued(() => check_all_or_nothing("db drop px", reads: views))
+  with_discontinued(() => check_whole_or_not_at_all("drop px"))
 }
 
 test "whatever fails, a drop that was confirmed survives a power cut, and frees no number" {
   set_time_limit(120s)
   with_discontinued(() => {
-    check_says_what_happened("db drop px", repeat_exit_code: 1)
+    check_says_what_happened("drop px", repeat_exit_code: 1)
     expect ask("approve px rpm=1") == "px generation 3 is approved\n"
   })
 }
@@ -1425,10 +1439,10 @@ test "whatever fails during a compaction, a dropped model stays dropped, and kee
   with_discontinued(() => {
     _ = ask("drop px")
     before = all_views()
-    simulate(() => { _ = run_command("db compact") })
+    simulate(() => { _ = run_db("compact") })
     power_loss()
     expect all_views() == before
-    expect run_command("db approve px rpm=1").stdout == "px generation 3 is approved\n"
+    expect run_db("approve px rpm=1").stdout == "px generation 3 is approved\n"
   })
 }
 
@@ -1450,7 +1464,7 @@ test "a drop that makes the log grow enough frees its own model's space" {
 
 test "whatever fails, a drop that compacts the log says truly whether it saved" {
   set_time_limit(120s)
-  with_compacting_drop(() => check_says_what_happened("db drop {long_name}", repeat_exit_code: 1))
+  with_compacting_drop(() => check_says_what_happened("drop {long_name}", repeat_exit_code: 1))
 }
 
 test "a drop can run beside a command that needs the model, or would keep it alive" {
@@ -1464,7 +1478,7 @@ test "a drop can run beside a command that needs the model, or would keep it ali
     "drop px",
     "compact",
   )
-  with_discontinued(() => check_concurrent("db drop px", "db {other}", reads: views))
+  with_discontinued(() => check_take_turns("drop px", other))
 }
 
 type Move = run(plain.Request) | power_cut
@@ -1478,7 +1492,7 @@ fn check_against_plain(moves: [Move]) {
         expect run_quietly(request.arguments(), request.input()) == expected.run(request)
       :power_cut => {
         power_loss()
-        _ = run_command("db generations")  // The recovery may log what it did.
+        _ = run_db("generations")  // The recovery may log what it did.
       }
     }
 
