@@ -1092,16 +1092,37 @@ test "a model with no generation goes with its last device, compacted or not" {
   })
 }
 
+// Runs `compact` under each fault, with and without a power cut after it. No answer may change, and
+// the store has to go on from px's generation 2.
+fn check_compaction_loses_nothing() {
+  before = all_views()
+  simulate(() => { _ = run_db("compact") })
+  if each(false, true) { power_loss() }
+  expect all_views() == before
+
+  expect run_db("approve px rpm=9").stdout == "px generation 3 is approved\n"
+  power_loss()
+  expect ask("show px 3") == "px generation 3: active, 1 setting\n  rpm=9\n"
+}
+
 test "whatever fails during a compaction, nothing is lost" {
   set_time_limit(120s)
   with_small_fleet(() => {
     _ = ask("retire px 2")
-    before = views.map(view => run_db(view).stdout)
-    simulate(() => { _ = run_db("compact") })
-    expect views.map(view => run_db(view).stdout) == before
-    expect run_db("approve px rpm=9").stdout == "px generation 3 is approved\n"
-    power_loss()
-    expect ask("show px 3") == "px generation 3: active, 1 setting\n  rpm=9\n"
+    check_compaction_loses_nothing()
+  })
+}
+
+test "whatever fails during a compaction, patterns and pins survive" {
+  set_time_limit(120s)
+  with_exceptions(() => check_compaction_loses_nothing())
+}
+
+test "whatever fails during a compaction, a dropped model stays dropped, and keeps its numbers" {
+  set_time_limit(120s)
+  with_discontinued(() => {
+    _ = ask("drop px")
+    check_compaction_loses_nothing()
   })
 }
 
@@ -1267,16 +1288,6 @@ test "whatever fails, patterns and pins that were confirmed survive a power cut"
   with_exceptions(() => check_says_what_happened(command))
 }
 
-test "whatever fails during a compaction, patterns and pins survive" {
-  set_time_limit(120s)
-  with_exceptions(() => {
-    before = all_views()
-    simulate(() => { _ = run_db("compact") })
-    power_loss()
-    expect all_views() == before
-  })
-}
-
 test "two commands at once never both win a clash, or lose each other's change" {
   set_time_limit(120s)
   (first, second) = each(
@@ -1431,18 +1442,6 @@ test "whatever fails, a drop that was confirmed survives a power cut, and frees 
   with_discontinued(() => {
     check_says_what_happened("drop px", repeat_exit_code: 1)
     expect ask("approve px rpm=1") == "px generation 3 is approved\n"
-  })
-}
-
-test "whatever fails during a compaction, a dropped model stays dropped, and keeps its numbers" {
-  set_time_limit(120s)
-  with_discontinued(() => {
-    _ = ask("drop px")
-    before = all_views()
-    simulate(() => { _ = run_db("compact") })
-    power_loss()
-    expect all_views() == before
-    expect run_db("approve px rpm=1").stdout == "px generation 3 is approved\n"
   })
 }
 
