@@ -673,8 +673,22 @@ test "a log with good checksums stops the store if its events don't fit together
   })
 }
 
+// A log begins with a line of the library's own, and each record is another line. Every line has a
+// newline before it and one after. The last may be a mark that the log was closed.
+const first_line_bytes = 15
+
 // What an accident, or a copy that didn't finish, leaves of a file.
-type Left = nothing | first(Size) | whole
+type Left =
+  | nothing
+  | bytes(Size)    // its first bytes
+  | records(Size)  // a log's first line and its first records, with no end mark
+  | whole
+
+fn first_records(log: [u8], count: Size) -> [u8] {
+  var end = first_line_bytes
+  for _ in 0..count { end += log[end + 1..].find_or_end('\n') + 2 }
+  log[..end]
+}
 
 // Replaces the store's files with what's left of those in `sound`.
 fn leave(sound: Map<Text, List<u8>>, log_0: Left, log_1: Left, log_end: Left) {
@@ -682,7 +696,8 @@ fn leave(sound: Map<Text, List<u8>>, log_0: Left, log_1: Left, log_end: Left) {
   for (path, left) in [("db/log.0", log_0), ("db/log.1", log_1), ("db/log.end", log_end)] {
     match left {
       :nothing => {}
-      :first(size) => write_file(path, sound[path].first_items(size))
+      :bytes(size) => write_file(path, sound[path].first_items(size))
+      :records(count) => write_file(path, first_records(sound[path], count))
       :whole => write_file(path, sound[path])
     }
   }
@@ -700,9 +715,9 @@ test "a store that lost its logs doesn't pass for a new one" {
     _ = ask("approve PX rpm=1400")
     sound = store_files()
     match each("emptied", "one short and one gone", "copied with no room") {
-      "emptied" => leave(sound, :first(0), :first(0), :whole)
-      "one short and one gone" => leave(sound, :first(15), :nothing, :whole)
-      else => leave(sound, :first(0), :first(0), :first(0))
+      "emptied" => leave(sound, :bytes(0), :bytes(0), :whole)
+      "one short and one gone" => leave(sound, :bytes(first_line_bytes), :nothing, :whole)
+      else => leave(sound, :bytes(0), :bytes(0), :bytes(0))
     }
 
     for command in ["matches", "approve PX rpm=900", "load -", "drop PX", "compact", "init"] {
@@ -723,14 +738,23 @@ table History     | commands: Str                                   | is_in_log_
 test "however the logs are cut, a folder that has a log.end never gives out generation 1 again" {
   set_time_limit(120s)
   history = each(History.all)
-  spare: Left = each(:nothing, :first(0), :first(1), :first(16), :first(17), :whole)
-  log_end: Left = each(:first(0), :first(5), :whole)
+
+  // An unfinished `init` can leave one byte more than the first line, but not two.
+  spare: Left = each(
+    :nothing,
+    :bytes(0),
+    :bytes(1),
+    :bytes(first_line_bytes + 1),
+    :bytes(first_line_bytes + 2),
+    :whole,
+  )
+  log_end: Left = each(:bytes(0), :bytes(5), :whole)
   with_store(() => {
     for command in history.commands.split(',') { _ = ask(command) }
     sound = store_files()
     live_log = sound[if history.is_in_log_0 { "db/log.0" } else { "db/log.1" }]
     for size in -1..=live_log.find_or_end(0) {
-      live: Left = if size < 0 { :nothing } else { :first(size) }
+      live: Left = if size < 0 { :nothing } else { :bytes(size) }
       if history.is_in_log_0 {
         leave(sound, live, spare, log_end)
       } else {
@@ -751,11 +775,11 @@ test "however the logs are cut, a folder that has a log.end never gives out gene
 
 test "only init starts a store from the logs that an unfinished init leaves" {
   (log_0, log_1): (Left, Left) = each(
-    (:first(0), :nothing),
-    (:nothing, :first(0)),
-    (:first(0), :first(0)),
-    (:first(1), :first(0)),
-    (:first(14), :first(1)),
+    (:bytes(0), :nothing),
+    (:nothing, :bytes(0)),
+    (:bytes(0), :bytes(0)),
+    (:bytes(1), :bytes(0)),
+    (:bytes(first_line_bytes - 1), :bytes(1)),
     (:whole, :nothing),
   )
   with_store(() => {
@@ -769,7 +793,7 @@ test "only init starts a store from the logs that an unfinished init leaves" {
 test "a copy that ended inside the first record doesn't pass for a new store" {
   with_store(() => {
     _ = ask("approve px rpm=1400")
-    leave(store_files(), :first(40), :nothing, :nothing)
+    leave(store_files(), :bytes(first_line_bytes + 25), :nothing, :nothing)
     for command in ["approve px rpm=900", "init"] { expect_unusable(command) }
   })
 }
@@ -822,7 +846,7 @@ const note_warning: Text = "baselines: log.end is missing or empty, so the last 
 test "a copy that lacks log.end warns that generations may be missing" {
   with_store(() => {
     for rpm in [1400, 1500] { _ = ask("approve PX rpm={rpm}") }
-    leave(store_files(), :first(55), :nothing, :nothing)
+    leave(store_files(), :records(1), :nothing, :nothing)
     expect run_db("generations")
       == CommandResult { stdout: "PX generation 1: active, 1 setting\n", stderr: note_warning }
   })
@@ -833,7 +857,7 @@ test "without log.end, any command warns once, and otherwise does what it would 
 ) {
   set_time_limit(120s)
   history = each(History.all)
-  log_end: Left = each(:nothing, :first(0))
+  log_end: Left = each(:nothing, :bytes(0))
   with_store(() => {
     for command in history.commands.split(',') { _ = ask(command) }
     sound = store_files()
@@ -852,9 +876,7 @@ test "without log.end, any command warns once, and otherwise does what it would 
 test "a cut log without log.end warns once, even if its records come to nothing" {
   with_store(() => {
     for command in ["report PX a", "drop PX"] { _ = ask(command) }
-
-    // That's both records, but not the end mark.
-    leave(store_files(), :first(76), :whole, :nothing)
+    leave(store_files(), :records(2), :whole, :nothing)
     expect run_quietly("matches") == CommandResult { stderr: note_warning }
     expect ask("matches") == ""
   })
@@ -863,7 +885,7 @@ test "a cut log without log.end warns once, even if its records come to nothing"
 test "a log with no records needs no log.end" {
   with_store(() => {
     for command in ["report px well", "drop px", "compact"] { _ = ask(command) }
-    leave(store_files(), :whole, :whole, each(:nothing, :first(0)))
+    leave(store_files(), :whole, :whole, each(:nothing, :bytes(0)))
     expect ask("matches") == ""
   })
 }
@@ -874,7 +896,7 @@ test "a first change that compacts the log leaves a log.end, which outlasts a po
     power_loss()
     expect ask("generations") == "px generation 1: active, 1 setting\n"
 
-    leave(store_files(), :first(0), :first(0), :whole)
+    leave(store_files(), :bytes(0), :bytes(0), :whole)
     expect_unusable("init")
   })
 }
