@@ -1,12 +1,11 @@
 // These tests run the real main on a simulated machine.
 import bytes
 import json
-import storage/events { Approval, Event, Removal, Retirement }
 import server/scenarios {
   CommandResult, check_all_or_nothing, check_concurrent, count_writes_containing, main_host,
   power_loss, read_file_bytes, remove_file, run_command, set_disk_fault, write_file,
 }
-import ./output
+import storage/events { Approval, Event, Removal, Retirement }
 import ./plain { PlainStore, Reading }
 
 with scenarios
@@ -22,7 +21,7 @@ fn with_machine(compaction_bytes: Int? = none, files: [(Str, [u8])] = [], scene:
 }
 
 // Runs a scene on a machine that has an empty store in the folder db.
-fn with_store(compaction_bytes: Int? = none, scene: fn()) {
+pub fn with_store(compaction_bytes: Int? = none, scene: fn()) {
   with_machine(compaction_bytes, () => {
     ended = run_db("init")
     expect ended.exit_code == 0 and ended.stdout == "the store is ready\n"
@@ -31,7 +30,7 @@ fn with_store(compaction_bytes: Int? = none, scene: fn()) {
 }
 
 // A store with two generations, and a device that's nearest to the first.
-fn with_small_fleet(scene: fn()) {
+pub fn with_small_fleet(scene: fn()) {
   with_store(() => {
     _ = ask("approve px rpm=1 mode=auto")
     _ = ask("approve px rpm=2 mode=off")
@@ -69,16 +68,18 @@ fn with_discontinued(scene: fn()) {
 }
 
 // Runs a command on the store in db. No helper's `arguments` include that folder.
-fn run_db(arguments: Str, input: Str = "") -> CommandResult { run_command("db {arguments}", input) }
+pub fn run_db(arguments: Str, input: Str = "") -> CommandResult {
+  run_command("db {arguments}", input)
+}
 
 // Runs a command that has to succeed, and returns what it printed.
-fn ask(arguments: Str) -> Text {
+pub fn ask(arguments: Str) -> Text {
   ended = run_db(arguments)
   expect ended == CommandResult { stdout: ended.stdout }
   ended.stdout
 }
 
-fn expect_error(arguments: Str, exit_code: Int, message: Str) {
+pub fn expect_error(arguments: Str, exit_code: Int, message: Str) {
   expect run_db(arguments) == CommandResult { exit_code, stderr: "baselines: {message}\n" }
 }
 
@@ -119,7 +120,7 @@ fn store_files() -> Map<Text, List<u8>> {
 }
 
 // Fails the test if the commands change any of the store's files.
-fn check_saves_nothing(commands: fn()) {
+pub fn check_saves_nothing(commands: fn()) {
   before = store_files()
   commands()
   expect store_files() == before
@@ -133,83 +134,11 @@ fn log_bytes() -> List<u8> {
 }
 
 // Adds an event to the log without a command's checks, as an earlier build might have.
-fn add_to_log(event: Event) {
+pub fn add_to_log(event: Event) {
   main_host().run_function(() => {
     var log = wal.open_blocking("db", "log", _ => true) catch e { panic("{e}") }
     log.append(bytes.encode(event)) catch e { panic("{e}") }
     wal.ended(log)
-  })
-}
-
-test "approvals are numbered for each model, and outlast another init" {
-  with_store(() => {
-    expect ask("approve qx rpm=1") == "qx generation 1 is approved\n"
-    expect ask("approve px rpm=1 mode=auto") == "px generation 1 is approved\n"
-    expect ask("approve px rpm=2") == "px generation 2 is approved\n"
-    _ = ask("init")
-    expect ask("generations qx") == "qx generation 1: active, 1 setting\n"
-    expect ask("generations") == """
-      px generation 1: active, 2 settings
-      px generation 2: active, 1 setting
-      qx generation 1: active, 1 setting
-
-      """
-    expect_error("generations zx", 1, "there's no model zx")
-  })
-}
-
-test "repeating the newest approval adds nothing, but going back to an older one does" {
-  with_store(() => {
-    _ = ask("approve px a=1 b=1")
-    expect ask("approve px b=1 a=1") == "px generation 1 is approved\n"
-    _ = ask("approve px a=2")
-    expect ask("approve px a=1 b=1") == "px generation 3 is approved\n"
-  })
-}
-
-test "malformed settings are refused" {
-  with_store(() => {
-    expect_error("approve px", 1, "a generation needs at least one setting")
-    expect_error("approve px rpm", 2, "expected NAME=VALUE, but got rpm")
-    expect_error("approve px =1", 2, "a setting's name can't be empty")
-    expect_error("approve px rpm=1 rpm=2", 2, "the setting rpm is given twice")
-    expect run_db("approve '' rpm=1").exit_code == 2
-    expect ask("generations") == ""
-  })
-}
-
-test "a value in Latin-1 is refused, and isn't approved as some other text" {
-  with_store(() => {
-    degrees = system.decode_file_name([0xb0, 'C'])
-    expect_error("approve px 'unit={degrees}'", 2, "SETTINGS: must be UTF-8 (see --help)")
-    expect ask("generations") == ""
-  })
-}
-
-type HighByte = u8 where it >= 0x80
-type Fragment = List<HighByte> where it.size <= 4
-
-test "each word that a command saves is kept as it was typed, or refused" (fragment: Fragment) {
-  typed = concat(["x", fragment.map(byte => u8(byte)), "é"])
-  word = system.decode_file_name(typed)
-  (command, view) = each(
-    ("approve '{word}' a=1", "generations"),
-    ("approve px '{word}=1'", "show px 1"),
-    ("approve px 'a={word}'", "show px 1"),
-    ("report '{word}' well", "matches"),
-    ("report px '{word}'", "matches"),
-    ("report px well '{word}=1'", "plan well"),
-    ("report px well 'a={word}'", "plan well"),
-  )
-  with_store(() => {
-    if command.starts_with("report") { _ = ask("approve px b=1") }
-    before = run_db(view)
-    ended = run_db(command)
-    if typed.utf8() == word {
-      expect ended.exit_code == 0 and ask(view).contains(output.shown(word))
-    } else {
-      expect ended.exit_code == 2 and run_db(view) == before
-    }
   })
 }
 
@@ -219,78 +148,6 @@ test "only init makes a store" {
       exit_code: 3,
       stderr: "baselines: there's no store in that folder; `init` makes one\n",
     }
-  })
-}
-
-test "a retired generation keeps its settings and its number" {
-  with_store(() => {
-    _ = ask("approve px rpm=1 note= 'url=a?b=c'")
-    for _ in 0..2 { expect ask("retire px 1") == "px generation 1 is retired\n" }
-    expect ask("approve px rpm=1 note= 'url=a?b=c'") == "px generation 2 is approved\n"
-    expect ask("show px 1") == """
-      px generation 1: retired, 3 settings
-        note=""
-        rpm=1
-        url="a?b=c"
-
-      """
-  })
-}
-
-test "a generation that doesn't exist can't be retired or shown" {
-  with_store(() => {
-    _ = ask("approve px rpm=1")
-    for command in ["retire", "show"] {
-      for number in [0, 2, Int.min_value(), Int.max_value()] {
-        expect_error("{command} px {number}", 1, "there's no px generation {number}")
-      }
-
-      expect_error("{command} qx 1", 1, "there's no qx generation 1")
-    }
-  })
-}
-
-test "a device's match and plan follow approvals, retirements and its own reports" {
-  with_store(() => {
-    expect_error("plan well", 1, "well hasn't reported")
-    expect ask("report px well rpm=1 mode=auto debug=on") == "well: px has no active generation\n"
-    expect_error("plan well", 1, "px has no active generation")
-
-    _ = ask("approve px rpm=1 mode=auto")
-    _ = ask("approve px rpm=2 mode=auto limit=9")
-    expect ask("matches") == "well: px generation 1, distance 1\n"
-
-    _ = ask("retire px 1")
-    expect ask("plan well") == """
-      well: px generation 2, distance 3
-        remove debug (now on)
-        set limit=9 (missing)
-        set rpm=2 (now 1)
-
-      """
-
-    _ = ask("report px well rpm=2 mode=auto limit=9")
-    expect ask("plan well") == "well: px generation 2, distance 0\n"
-  })
-}
-
-test "a plan shows a difference that's only an invisible character" {
-  with_store(() => {
-    _ = ask("approve px 'mode=auto\u{200b}'")
-    _ = ask("report px well mode=auto")
-    expect ask("plan well").ends_with("  set mode=\"auto\\u\{200b}\" (now auto)\n")
-  })
-}
-
-test "a report with another model moves the device, and says so" {
-  with_store(() => {
-    _ = ask("approve px rpm=1")
-    _ = ask("approve qx rpm=2")
-    _ = ask("report px well rpm=1")
-    expect ask("report qx well rpm=1")
-      == "well: model changed from px to qx\nwell: qx generation 1, distance 1\n"
-    expect ask("matches px") == ""
-    expect_error("matches zx", 1, "there's no model zx")
   })
 }
 
@@ -464,38 +321,6 @@ test "adding what's there, or removing what isn't, writes nothing" {
     expect ask("protect px tallied") == ask("protect px tallied")
     _ = ask("unprotect px absent")
     expect count_writes_containing("tallied") == 1
-  })
-}
-
-test "a malformed list is refused, and nothing is saved" {
-  latin = system.decode_file_name([0xb0, 'C'])
-  (command, message) = each(
-    ("protect px", "PATTERNS: give at least one (see --help)"),
-    ("protect px a ''", "PATTERNS: can't be empty (see --help)"),
-    ("protect px a a", "a is given twice"),
-    ("protect px a '{latin}'", "PATTERNS: must be UTF-8 (see --help)"),
-    ("protect '{latin}' a", "MODEL: must be UTF-8 (see --help)"),
-    ("unprotect px", "PATTERNS: give at least one (see --help)"),
-    ("unprotect px ip ''", "PATTERNS: can't be empty (see --help)"),
-    ("unprotect px ip ip", "ip is given twice"),
-    ("unprotect px ip '{latin}'", "PATTERNS: must be UTF-8 (see --help)"),
-    ("unprotect '{latin}' ip", "MODEL: must be UTF-8 (see --help)"),
-    ("pin well", "SETTINGS: give at least one (see --help)"),
-    ("pin well a=1 ''", `expected NAME=VALUE, but got ""`),
-    ("pin well a=1 =1", "a setting's name can't be empty"),
-    ("pin well a=1 a=1", "the setting a is given twice"),
-    ("pin well 'a={latin}'", "SETTINGS: must be UTF-8 (see --help)"),
-    ("pin '{latin}' a=1", "DEVICE: must be UTF-8 (see --help)"),
-    ("unpin well", "NAMES: give at least one (see --help)"),
-    ("unpin well rpm ''", "NAMES: can't be empty (see --help)"),
-    ("unpin well rpm rpm", "rpm is given twice"),
-    ("unpin well rpm '{latin}'", "NAMES: must be UTF-8 (see --help)"),
-    ("unpin '{latin}' rpm", "DEVICE: must be UTF-8 (see --help)"),
-  )
-  with_small_fleet(() => {
-    _ = ask("protect px ip")
-    _ = ask("pin well rpm=7")
-    check_saves_nothing(() => expect_error(command, 2, message))
   })
 }
 
@@ -967,66 +792,6 @@ test "whatever fails, a load keeps all of its reports or none" {
   with_small_fleet(() => check_whole_or_not_at_all("load -", input: two_reports))
 }
 
-const no_model_given: Text =
-  "MODEL: can't contain `=`; the model's name seems to be missing (see --help)"
-
-const no_device_given: Text =
-  "DEVICE: can't contain `=`; the device's name seems to be missing (see --help)"
-
-test "a forgotten name isn't taken from the first setting" {
-  with_store(() => check_saves_nothing(() => {
-    expect_error("approve rpm=1400 mode=auto", 2, no_model_given)
-    expect_error("report PX rpm=1400 mode=auto", 2, no_device_given)
-  }))
-}
-
-type WordPart = Text where it.size <= 4 and it.bytes.all(byte => byte is ' ' | '.'..='~')
-
-test "whatever the settings are, a command that lacks a name is malformed" (
-  name: WordPart,
-  value: WordPart,
-) {
-  (start, message) =
-    each(("approve", no_model_given), ("report", no_model_given), ("report px", no_device_given))
-  with_small_fleet(() => check_saves_nothing(() => {
-    expect_error("{start} '{name}={value}' mode=auto", 2, message)
-    if start != "report" { expect_error("{start} '{name}={value}'", 2, message) }
-  }))
-}
-
-test "names with an equals sign that are already saved can be moved, retired and dropped" {
-  with_small_fleet(() => {
-    add_to_log(:approved(Approval {
-      model: "m=1",
-      number: 1,
-      settings: Map.of_pairs([("a", "1")]),
-    }))
-
-    expect run_db("compact").exit_code == 0
-    for model in ["px", "m=1"] {
-      write_file("reports", "\{\"device\": \"d=1\", \"model\": \"{model}\", \"settings\": \{}}")
-      _ = ask("load reports")
-    }
-
-    expect ask("matches m=1") == "\"d=1\": \"m=1\" generation 1, distance 1\n"
-    for command in [
-      "generations m=1",
-      "show m=1 1",
-      "plan d=1",
-      "pin d=1 a=2",
-      "unpin d=1 a",
-      "protect m=1 ip",
-      "unprotect m=1 ip",
-      "exceptions m=1",
-      "retire m=1 1",
-    ] {
-      _ = ask(command)
-    }
-
-    expect ask("drop m=1") == "\"m=1\" is dropped: 1 generation, 1 device\n"
-  })
-}
-
 const nul_refusal: Text = "can't contain a NUL, which no command line can give"
 
 test "load refuses a device whose name is padded with a NUL" {
@@ -1099,18 +864,6 @@ test "compaction drops replaced reports, and a retired number stays used" {
     expect not log_bytes().contains("outdated")
     expect ask("matches") == "well: px generation 1, distance 2\n"
     expect ask("approve px rpm=9") == "px generation 3 is approved\n"
-  })
-}
-
-test "a model with no generation goes with its last device, compacted or not" {
-  with_store(() => {
-    _ = ask("report PX-20 w rpm=1")
-    expect ask("matches PX-20") == "w: PX-20 has no active generation\n"
-    expect ask("generations PX-20") == ""
-    _ = ask("report PX-200 w rpm=1")
-    if each(false, true) { _ = ask("compact") }
-    expect_error("matches PX-20", 1, "there's no model PX-20")
-    expect_error("generations PX-20", 1, "there's no model PX-20")
   })
 }
 
