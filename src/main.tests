@@ -49,7 +49,7 @@ fn with_exceptions(scene: fn()) {
 }
 
 // A store where px is ready to be dropped, and qx has a device that used to be a px.
-fn with_discontinued(scene: fn()) {
+pub fn with_discontinued(scene: fn()) {
   with_exceptions(() => {
     for command in [
       "retire px 1",
@@ -127,7 +127,7 @@ pub fn check_saves_nothing(commands: fn()) {
 }
 
 // Both of the log's files, to see what a compaction has freed.
-fn log_bytes() -> List<u8> {
+pub fn log_bytes() -> List<u8> {
   ["db/log.0", "db/log.1"]
     .map(path => read_file_bytes(path) else panic("a log has two files"))
     .join([])
@@ -148,179 +148,6 @@ test "only init makes a store" {
       exit_code: 3,
       stderr: "baselines: there's no store in that folder; `init` makes one\n",
     }
-  })
-}
-
-test "pin and unpin answer with all of the device's pins" {
-  with_small_fleet(() => {
-    expect ask("pin well rpm=1 'a b=' 'r*=2'")
-      == "well: 3 pinned\n  \"a b\"=\"\"\n  r*=2\n  rpm=1\n"
-    expect ask("unpin well 'r*' 'a b' absent") == "well: 1 pinned\n  rpm=1\n"
-    expect ask("pin well rpm=2 Z=1") == "well: 2 pinned\n  Z=1\n  rpm=2\n"
-    expect ask("unpin well rpm Z") == "well: 0 pinned\n"
-    expect_error(each("pin dam rpm=1", "unpin dam rpm"), 1, "dam hasn't reported")
-  })
-}
-
-test "pins decide which generation is nearest, and their steps are marked" {
-  with_small_fleet(() => {
-    // The mode was all that made the older generation nearer.
-    _ = ask("pin well mode=auto limit=9")
-    expect ask("matches") == "well: px generation 2, distance 2, 2 pinned\n"
-    expect ask("plan well") == """
-      well: px generation 2, distance 2, 2 pinned
-        set limit=9 (missing) [pinned]
-        set rpm=2 (now 3)
-
-      """
-    expect ask("report px well rpm=1 mode=auto limit=9")
-      == "well: px generation 1, distance 0, 2 pinned\n"
-
-    for number in [1, 2] { _ = ask("retire px {number}") }
-    expect ask("matches") == "well: px has no active generation\n"
-  })
-}
-
-test "pins last until the device moves to another model, and don't come back" {
-  with_small_fleet(() => {
-    _ = ask("pin well rpm=7 limit=9")
-    for command in ["report px well", "approve px rpm=9", "retire px 1", "compact"] {
-      _ = ask(command)
-      expect ask("unpin well absent") == "well: 2 pinned\n  limit=9\n  rpm=7\n"
-    }
-
-    expect ask("report qx well")
-      == "well: model changed from px to qx, 2 unpinned\nwell: qx has no active generation\n"
-    expect ask("report px well").starts_with("well: model changed from qx to px\n")
-    if each(false, true) { _ = ask("compact") }
-    expect ask("unpin well absent") == "well: 0 pinned\n"
-  })
-}
-
-test "protect and unprotect answer with all of the model's patterns, which may overlap" {
-  with_small_fleet(() => {
-    expect ask("protect px ip 'cal.*' 'a b'") == "px: 3 protected\n  \"a b\"\n  cal.*\n  ip\n"
-    expect ask("unprotect px 'a b' cal.flow 'i*'") == "px: 2 protected\n  cal.*\n  ip\n"
-    expect ask("protect px cal.flow ip") == "px: 3 protected\n  cal.*\n  cal.flow\n  ip\n"
-    expect ask("unprotect px 'cal.*' ip") == "px: 1 protected\n  cal.flow\n"
-    expect ask("unprotect px cal.flow") == "px: 0 protected\n"
-
-    _ = ask("report qx dam")
-    for model in ["qx", "zx"] {
-      expect_error("protect {model} ip", 1, "{model} has no generation")
-      expect_error("unprotect {model} ip", 1, "{model} has no generation")
-    }
-  })
-}
-
-test "a protected setting doesn't count until it's unprotected, and only for its own model" {
-  with_small_fleet(() => {
-    _ = ask("protect px ip")
-    _ = ask("approve qx rpm=1")
-    expect ask("report qx dam rpm=1 ip=2") == "dam: qx generation 1, distance 1\n"
-    expect ask("report px well rpm=1 mode=auto ip=7") == "well: px generation 1, distance 0\n"
-    expect ask("plan well") == "well: px generation 1, distance 0\n"
-    if each(false, true) { _ = ask("compact") }
-    _ = ask("unprotect px ip")
-    expect ask("plan well") == "well: px generation 1, distance 1\n  remove ip (now 7)\n"
-  })
-}
-
-const well_7: Text = `{"device": "well-7", "model": "PX", "settings": {"rpm": "1400", "mode": "manual", "ip": "10.0.0.7", "cal.flow": "1.02", "calm": "on"}}`
-const well_7_moved: Text = `{"device": "well-7", "model": "QX", "settings": {"rpm": "1200"}}`
-const dam_2: Text = `{"device": "dam-2", "model": "PX", "settings": {"rpm": "1400", "mode": "auto", "ip": "10.0.0.2", "cal.flow": "0.98", "cal.level": "-3"}}`
-
-test "a site keeps its own address, calibration and speed" {
-  with_store(() => {
-    expect ask("approve PX rpm=1400 mode=auto") == "PX generation 1 is approved\n"
-    expect run_db("load -", input: "{well_7}\n{dam_2}\n") == CommandResult {
-      stdout: "well-7: PX generation 1, distance 4\ndam-2: PX generation 1, distance 3\n",
-    }
-
-    expect ask("protect PX ip 'cal.*'") == "PX: 2 protected\n  cal.*\n  ip\n"
-    expect ask("pin well-7 rpm=1200") == "well-7: 1 pinned\n  rpm=1200\n"
-    expect ask("plan well-7") == """
-      well-7: PX generation 1, distance 3, 1 pinned
-        remove calm (now on)
-        set mode=auto (now manual)
-        set rpm=1200 (now 1400) [pinned]
-
-      """
-    expect_error("approve PX rpm=1500 cal.flow=1", 1, "cal.flow is protected for PX")
-    expect run_db("load -", input: "{well_7_moved}\n{dam_2}\n") == CommandResult {
-      stdout: """
-        well-7: model changed from PX to QX, 1 unpinned
-        well-7: QX has no active generation
-        dam-2: PX generation 1, distance 0
-
-        """,
-    }
-  })
-}
-
-test "what an active generation or a pin requires can't be protected" {
-  with_small_fleet(() => {
-    _ = ask("report px dam")
-    for device in ["well", "dam"] { _ = ask("pin {device} limit=9 level=1") }
-    if each(false, true) { _ = ask("compact") }
-    expect_error("protect px ip '*'", 1, "can't protect mode: px generation 1 sets it")
-    expect_error("protect px ip 'l*'", 1, "can't protect level: it's pinned on dam")
-    _ = ask("retire px 1")
-    expect_error("protect px rpm", 1, "can't protect rpm: px generation 2 sets it")
-
-    // Neither a retired generation nor another model's device stands in the way.
-    _ = ask("retire px 2")
-    for device in ["well", "dam"] { _ = ask("report qx {device}") }
-    _ = ask("pin well limit=9")
-    expect ask("protect px '*'") == "px: 1 protected\n  *\n"
-    _ = ask("compact")
-    expect ask("show px 1") == "px generation 1: retired, 2 settings\n  mode=auto\n  rpm=1\n"
-    expect_error("approve px rpm=1", 1, "rpm is protected for px")
-  })
-}
-
-test "a protected setting can't be approved or pinned, and the refusal uses no number" {
-  with_small_fleet(() => {
-    _ = ask("protect px 'cal.*'")
-    expect_error("approve px rpm=9 cal.flow=1", 1, "cal.flow is protected for px")
-    expect_error("pin well rpm=9 cal.flow=1", 1, "cal.flow is protected for px")
-    expect ask("unpin well cal.flow") == "well: 0 pinned\n"
-    expect ask("approve px calm=1") == "px generation 3 is approved\n"
-    expect ask("approve qx cal.flow=1") == "qx generation 1 is approved\n"
-  })
-}
-
-test "exceptions lists each model's patterns and then its devices' pins, unless they're empty" {
-  with_small_fleet(() => {
-    expect ask("exceptions") == "" and ask("exceptions px") == ""
-    for report in ["px 'north dam'", "px tank", "Qx weir"] { _ = ask("report {report}") }
-    for device in ["well", "weir", "'north dam'"] { _ = ask("pin {device} rpm=7") }
-    _ = ask("protect px ip")
-    expect ask("exceptions Qx") == "weir: 1 pinned\n  rpm=7\n"
-    expect ask("exceptions") == """
-      weir: 1 pinned
-        rpm=7
-      px: 1 protected
-        ip
-      "north dam": 1 pinned
-        rpm=7
-      well: 1 pinned
-        rpm=7
-
-      """
-    expect_error("exceptions zx", 1, "there's no model zx")
-  })
-}
-
-test "adding what's there, or removing what isn't, writes nothing" {
-  with_small_fleet(() => {
-    expect ask("pin well rpm=counted") == ask("pin well rpm=counted")
-    _ = ask("unpin well absent")
-    expect count_writes_containing("counted") == 1
-
-    expect ask("protect px tallied") == ask("protect px tallied")
-    _ = ask("unprotect px absent")
-    expect count_writes_containing("tallied") == 1
   })
 }
 
@@ -1074,126 +901,6 @@ test "two commands at once never both win a clash, or lose each other's change" 
     ("pin well level=1", "compact"),
   )
   with_exceptions(() => check_take_turns(first, second))
-}
-
-const three_devices: List<Text> = [
-  `{"device": "well-7", "model": "PX", "settings": {"rpm": "1400"}}`,
-  `{"device": "dam-2", "model": "PX", "settings": {"rpm": "900"}}`,
-  `{"device": "lift-1", "model": "QX", "settings": {"rpm": "700"}}`,
-]
-
-const two_reused: List<Text> = [
-  `{"device": "well-7", "model": "RX", "settings": {"rpm": "1400"}}`,
-  `{"device": "lift-1", "model": "RX", "settings": {"rpm": "700"}}`,
-]
-
-test "a discontinued model is dropped with its devices" {
-  with_store(() => {
-    expect ask("approve PX rpm=1400") == "PX generation 1 is approved\n"
-    expect run_db("load -", input: three_devices.join("\n")) == CommandResult {
-      stdout: """
-        well-7: PX generation 1, distance 0
-        dam-2: PX generation 1, distance 1
-        lift-1: QX has no active generation
-
-        """,
-    }
-
-    expect_error("drop PX", 1, "can't drop PX: generation 1 is active")
-    expect ask("retire PX 1") == "PX generation 1 is retired\n"
-    expect ask("drop PX") == "PX is dropped: 1 generation, 2 devices\n"
-    expect_error("show PX 1", 1, "there's no PX generation 1")
-    expect run_db("load -", input: two_reused.join("\n")) == CommandResult {
-      stdout: """
-        lift-1: model changed from QX to RX
-        well-7: RX has no active generation
-        lift-1: RX has no active generation
-
-        """,
-    }
-  })
-}
-
-test "a dropped model and its devices are unknown, and the others are as they were" {
-  with_discontinued(() => {
-    lists = ["generations", "matches", "exceptions"]
-    of_qx = lists.map(list => ask("{list} qx"))
-    plan = ask("plan dam")
-    expect ask("drop px") == "px is dropped: 2 generations, 1 device\n"
-    if each(false, true) { _ = ask("compact") }
-
-    expect lists.map(list => ask(list)) == of_qx and ask("plan dam") == plan
-    for command in ["generations", "matches", "exceptions", "drop"] {
-      expect_error("{command} px", 1, "there's no model px")
-    }
-
-    for command in ["show", "retire"] {
-      expect_error("{command} px 2", 1, "there's no px generation 2")
-    }
-
-    for command in ["protect", "unprotect"] {
-      expect_error("{command} px ip", 1, "px has no generation")
-    }
-
-    for command in ["plan well", "pin well rpm=1", "unpin well rpm"] {
-      expect_error(command, 1, "well hasn't reported")
-    }
-
-    expect ask("report qx well rpm=6") == "well: qx generation 1, distance 0\n"
-  })
-}
-
-test "a dropped model's name starts afresh, but its numbers go on" {
-  is_compacted = each(false, true)
-  with_discontinued(() => {
-    _ = ask("drop px")
-    if is_compacted { _ = ask("compact") }
-    expect ask("report px well ip=1") == "well: px has no active generation\n"
-    expect ask("generations px") == "" and ask("exceptions px") == ""
-    expect_error("protect px ip", 1, "px has no generation")
-    expect ask("drop px") == "px is dropped: 0 generations, 1 device\n"
-    if is_compacted { _ = ask("compact") }
-
-    expect ask("approve px ip=1") == "px generation 3 is approved\n"
-    expect ask("report px well ip=1") == "well: px generation 3, distance 0\n"
-    if is_compacted { _ = ask("compact") }
-    expect ask("generations px") == "px generation 3: active, 1 setting\n"
-    expect_error("show px 1", 1, "there's no px generation 1")
-    expect_error("protect px ip", 1, "can't protect ip: px generation 3 sets it")
-
-    for command in ["report qx well", "retire px 3"] { _ = ask(command) }
-    expect ask("drop px") == "px is dropped: 1 generation, 0 devices\n"
-    if is_compacted { _ = ask("compact") }
-    expect ask("approve px ip=1") == "px generation 4 is approved\n"
-  })
-}
-
-test "a model that has only devices can be dropped, and a compaction leaves no trace of it" {
-  with_store(() => {
-    _ = ask("report 'old px' well rpm=1")
-    expect ask("drop 'old px'") == "\"old px\" is dropped: 0 generations, 1 device\n"
-    _ = ask("compact")
-    expect ask("matches") == "" and not log_bytes().contains("old px")
-    expect ask("approve 'old px' rpm=1") == "\"old px\" generation 1 is approved\n"
-  })
-}
-
-test "a drop that's refused or malformed saves nothing" {
-  latin = system.decode_file_name([0xb0, 'C'])
-  (command, exit_code, message) = each(
-    ("drop 'p x'", 1, `can't drop "p x": generation 2 is active`),
-    ("drop zx", 1, "there's no model zx"),
-    ("drop mistyped", 1, "there's no model mistyped"),
-    ("drop", 2, "too few arguments for MODEL: expected 1 (see --help)"),
-    ("drop ''", 2, "MODEL: can't be empty (see --help)"),
-    ("drop '{latin}'", 2, "MODEL: must be UTF-8 (see --help)"),
-  )
-  with_store(() => {
-    for rpm in 1..=4 { _ = ask("approve 'p x' rpm={rpm}") }
-    for number in [1, 4] { _ = ask("retire 'p x' {number}") }
-    for model in ["mistyped", "'p x'"] { _ = ask("report {model} well") }
-    check_saves_nothing(() => expect_error(command, exit_code, message))
-  })
 }
 
 test "a compaction frees what a dropped model held" {
