@@ -2,8 +2,8 @@
 import bytes
 import json
 import server/scenarios {
-  CommandResult, check_all_or_nothing, check_concurrent, count_writes_containing, main_host,
-  power_loss, read_file_bytes, remove_file, run_command, set_disk_fault, write_file,
+  CommandResult, count_writes_containing, main_host, power_loss, read_file_bytes, remove_file,
+  run_command, set_disk_fault, write_file,
 }
 import storage/events { Approval, Event, Removal, Retirement }
 import ./plain { PlainStore, Reading }
@@ -40,7 +40,7 @@ pub fn with_small_fleet(scene: fn()) {
 }
 
 // The small fleet, with two patterns and two pins.
-fn with_exceptions(scene: fn()) {
+pub fn with_exceptions(scene: fn()) {
   with_small_fleet(() => {
     _ = ask("protect px ip 'cal.*'")
     _ = ask("pin well rpm=7 limit=9")
@@ -94,24 +94,14 @@ fn run_quietly(arguments: Str, input: Str = "") -> CommandResult {
 }
 
 // Commands that between them print the state of the stores above.
-const views: List<Text> = ["generations", "matches", "plan well", "exceptions"]
+pub const views: List<Text> = ["generations", "matches", "plan well", "exceptions"]
 
 // The exit code and the output of each of the `views`.
-fn all_views() -> List<(Int, Text)> {
+pub fn all_views() -> List<(Int, Text)> {
   views.map(view => {
     ended = run_db(view)
     (ended.exit_code, ended.stdout)
   })
-}
-
-// Tries a kill, a power cut and a failing disk at each of the command's file operations.
-fn check_whole_or_not_at_all(arguments: Str, input: Str = "") {
-  check_all_or_nothing("db {arguments}", input, reads: views.map(view => "db {view}"))
-}
-
-// Runs two commands at once, and checks that they act as if one ran after the other.
-fn check_take_turns(first: Str, second: Str) {
-  check_concurrent("db {first}", "db {second}", reads: views.map(view => "db {view}"))
 }
 
 // Every file in the store's folder, with its bytes.
@@ -151,52 +141,6 @@ test "only init makes a store" {
   })
 }
 
-// Some commands to try on the small fleet, of which only `plan` just reads. Those that need more
-// have tests of their own: `load` needs input, `drop` a retired model, and `exception_changes`
-// patterns and pins.
-table Action    | arguments: Str {
-  approve       | "approve px rpm=3 mode=auto"
-  approve_other | "approve px rpm=4 mode=auto"
-  retire        | "retire px 1"
-  report        | "report px well rpm=2"
-  compact       | "compact"
-  plan          | "plan well"
-}
-
-test "whatever fails, a command happens whole or not at all" {
-  set_time_limit(120s)
-  action: Action = each(:approve, :retire, :report)
-  with_small_fleet(() => check_whole_or_not_at_all(action.arguments))
-}
-
-test "two commands at once act as if one ran after the other" (first: Action, second: Action) {
-  set_time_limit(120s)
-  with_small_fleet(() => check_take_turns(first.arguments, second.arguments))
-}
-
-test "a generation that a match has named survives a power cut, and keeps its number" {
-  set_time_limit(120s)
-  with_small_fleet(() => {
-    var answers = ""
-    simulate(() => {
-      answers.add(run_db(Action.approve.arguments).stdout)
-      answers.add(run_db("matches").stdout)
-    })
-
-    // If the approval was killed before its sync, this reads a record that isn't on the disk yet.
-    answers.add(run_db("plan well").stdout)
-    power_loss()
-
-    next = run_db("approve px rpm=9").stdout
-    if answers.contains("generation 3") {
-      expect next == "px generation 4 is approved\n"
-      expect ask("show px 3") == "px generation 3: active, 2 settings\n  mode=auto\n  rpm=3\n"
-    } else {
-      expect next == "px generation 3 is approved\n"
-    }
-  })
-}
-
 test "an init that was cut off can be run again" {
   with_machine(() => {
     simulate(() => { _ = run_db("init") })
@@ -204,42 +148,6 @@ test "an init that was cut off can be run again" {
     expect ask("approve px rpm=1") == "px generation 1 is approved\n"
     power_loss()
     expect ask("generations") == "px generation 1: active, 1 setting\n"
-  })
-}
-
-test "a full disk refuses an approval, and uses up no number" {
-  with_small_fleet(() => {
-    set_disk_fault(:full)
-    refused = run_db(Action.approve.arguments)
-    expect refused.exit_code == 3 and refused.stdout == ""
-    expect refused.stderr.contains("nothing was saved")
-
-    // The log now has to be copied before it can be trusted, and there's no room for that.
-    unanswered = run_db("matches")
-    expect unanswered.exit_code == 3 and unanswered.stdout == ""
-    expect unanswered.stderr.contains("the disk didn't confirm")
-
-    set_disk_fault(:ok)
-    expect run_db("matches").stdout == "well: px generation 1, distance 1\n"
-    expect run_db("approve px rpm=9").stdout == "px generation 3 is approved\n"
-  })
-}
-
-test "a refused command leaves nothing to repair after a power cut" {
-  with_small_fleet(() => {
-    expect_error("retire px 9", 1, "there's no px generation 9")
-    power_loss()
-    main_host().edit_disk(disk => { disk.free_bytes = 0 })  // A repair needs room for a copy.
-    expect ask("matches") == "well: px generation 1, distance 1\n"
-  })
-}
-
-test "a command that finds no room leaves nothing to repair after a power cut" {
-  with_small_fleet(() => {
-    main_host().edit_disk(disk => { disk.free_bytes = 0 })
-    expect_error("approve px note={"x".repeat(9000)}", 3, "nothing was saved: the disk is full")
-    power_loss()
-    expect ask("matches") == "well: px generation 1, distance 1\n"
   })
 }
 
@@ -553,7 +461,7 @@ test "a first change that compacts the log leaves a log.end, which outlasts a po
   })
 }
 
-const two_reports = """
+pub const two_reports = """
   \{"device": "well", "model": "px", "settings": \{"rpm": "2", "mode": "off"}}
 
   \{"device": "north dam", "model": "px", "settings": \{"rpm": "1", "mode": "a\\nb"}}
@@ -612,11 +520,6 @@ test "whatever is wrong with a line, the message names that line alone" (name: T
     expect refused.exit_code == 2 and refused.stderr.starts_with("baselines: line 4: ")
     expect refused.stderr.count("line ") == 1
   })
-}
-
-test "whatever fails, a load keeps all of its reports or none" {
-  set_time_limit(120s)
-  with_small_fleet(() => check_whole_or_not_at_all("load -", input: two_reports))
 }
 
 const nul_refusal: Text = "can't contain a NUL, which no command line can give"
@@ -694,48 +597,14 @@ test "compaction drops replaced reports, and a retired number stays used" {
   })
 }
 
-// Runs `compact` under each fault, with and without a power cut after it. No answer may change, and
-// the store has to go on from px's generation 2.
-fn check_compaction_loses_nothing() {
-  before = all_views()
-  simulate(() => { _ = run_db("compact") })
-  if each(false, true) { power_loss() }
-  expect all_views() == before
-
-  expect run_db("approve px rpm=9").stdout == "px generation 3 is approved\n"
-  power_loss()
-  expect ask("show px 3") == "px generation 3: active, 1 setting\n  rpm=9\n"
-}
-
-test "whatever fails during a compaction, nothing is lost" {
-  set_time_limit(120s)
-  with_small_fleet(() => {
-    _ = ask("retire px 2")
-    check_compaction_loses_nothing()
-  })
-}
-
-test "whatever fails during a compaction, patterns and pins survive" {
-  set_time_limit(120s)
-  with_exceptions(() => check_compaction_loses_nothing())
-}
-
-test "whatever fails during a compaction, a dropped model stays dropped, and keeps its numbers" {
-  set_time_limit(120s)
-  with_discontinued(() => {
-    _ = ask("drop px")
-    check_compaction_loses_nothing()
-  })
-}
-
-const long_name: Text = "x".repeat(400)
+pub const long_name: Text = "x".repeat(400)
 
 // The log is compacted once it has grown by this much, so a second record with the long name does
 // it.
 const small_compaction_bytes = 800
 
 // A store that any of the `growing` commands will compact.
-fn with_compaction_near(scene: fn()) {
+pub fn with_compaction_near(scene: fn()) {
   with_store(compaction_bytes: small_compaction_bytes, () => {
     _ = ask("approve px rpm=1")
     _ = ask("approve {long_name} rpm=1")
@@ -746,7 +615,7 @@ fn with_compaction_near(scene: fn()) {
   })
 }
 
-const growing: List<Text> = [
+pub const growing: List<Text> = [
   "approve px rpm=2 note={long_name}",
   "retire {long_name} 1",
   "report {long_name} well rpm=3",
@@ -808,17 +677,6 @@ test "a compaction that comes due writes the fleet once" {
   })
 }
 
-test "whatever fails, a command that compacts the log happens whole or not at all" {
-  set_time_limit(120s)
-  with_compaction_near(() => check_whole_or_not_at_all(growing[0]))
-}
-
-test "a command that compacts the log can run beside another" {
-  set_time_limit(120s)
-  other: Action = each(:approve, :report, :compact, :plan)
-  with_compaction_near(() => check_take_turns(growing[0], other.arguments))
-}
-
 test "a compaction that fails doesn't fail the command, and the next one tries again" {
   with_compaction_near(() => {
     set_disk_fault(:error_after(6))  // That's enough syncs to save the record, but not to compact.
@@ -833,76 +691,6 @@ test "a compaction that fails doesn't fail the command, and the next one tries a
   })
 }
 
-// Runs a command that changes the store under each fault, and checks that what it says is so.
-// `repeat_exit_code` is what it exits with if it's run again after it was saved.
-fn check_says_what_happened(arguments: Str, repeat_exit_code: Int = 0) {
-  before = all_views()
-  ended = simulate(() => run_db(arguments))
-  says_done = ended.exit_code == 0
-    or ended.stdout != ""
-    or (ended.exit_code == 4 and ended.stderr.contains("done, but the output was lost"))
-  if says_done { power_loss() }
-  now = all_views()
-
-  expect run_db(arguments).exit_code == if now == before { 0 } else { repeat_exit_code }
-  after = all_views()
-  expect after != before
-
-  if says_done {
-    expect now == after
-  } else if ended.stderr.contains("nothing was saved") or ended.stderr.contains("can't open") {
-    expect ended.exit_code == 3 and now == before
-  } else {
-    was_killed = ended.exit_code is 137 | 143  // These are SIGKILL and SIGTERM.
-    expect was_killed or (ended.exit_code == 3 and ended.stderr.contains("may or may not be kept"))
-    expect now == before or now == after
-  }
-}
-
-test "whatever fails, a command says truly whether it saved" {
-  set_time_limit(120s)
-  action: Action = each(:approve, :retire, :report)
-  with_small_fleet(() => check_says_what_happened(action.arguments))
-}
-
-test "whatever fails, a command that compacts the log says truly whether it saved" {
-  set_time_limit(120s)
-  with_compaction_near(() => check_says_what_happened(growing[each(0..growing.size)]))
-}
-
-const exception_changes: List<Text> = [
-  "protect px gateway 'net.*'",
-  "unprotect px ip 'cal.*'",
-  "pin well rpm=8 level=1",
-  "unpin well rpm limit",
-  "report qx well",
-]
-
-test "whatever fails, patterns and pins change whole or not at all" {
-  set_time_limit(120s)
-  command = exception_changes[each(0..exception_changes.size)]
-  with_exceptions(() => check_whole_or_not_at_all(command))
-}
-
-test "whatever fails, patterns and pins that were confirmed survive a power cut" {
-  set_time_limit(120s)
-  command = exception_changes[each(0..exception_changes.size)]
-  with_exceptions(() => check_says_what_happened(command))
-}
-
-test "two commands at once never both win a clash, or lose each other's change" {
-  set_time_limit(120s)
-  (first, second) = each(
-    ("protect px level", "approve px level=1"),
-    ("protect px level", "pin well level=1"),
-    ("protect px level", "unprotect px ip"),
-    ("pin well level=1", "unpin well rpm"),
-    ("pin well level=1", "report qx well"),
-    ("pin well level=1", "compact"),
-  )
-  with_exceptions(() => check_take_turns(first, second))
-}
-
 test "a compaction frees what a dropped model held" {
   with_discontinued(() => {
     held = ["mode", "cal.*", "well", "limit"]
@@ -914,21 +702,8 @@ test "a compaction frees what a dropped model held" {
   })
 }
 
-test "whatever fails, a model is dropped whole or not at all" {
-  set_time_limit(120s)
-  with_discontinued(() => check_whole_or_not_at_all("drop px"))
-}
-
-test "whatever fails, a drop that was confirmed survives a power cut, and frees no number" {
-  set_time_limit(120s)
-  with_discontinued(() => {
-    check_says_what_happened("drop px", repeat_exit_code: 1)
-    expect ask("approve px rpm=1") == "px generation 3 is approved\n"
-  })
-}
-
 // A store that dropping the model with the long name will compact.
-fn with_compacting_drop(scene: fn()) {
+pub fn with_compacting_drop(scene: fn()) {
   with_store(compaction_bytes: small_compaction_bytes, () => {
     _ = ask("report {long_name} well rpm=scrapped")
     expect log_bytes().contains("scrapped")
@@ -941,25 +716,6 @@ test "a drop that makes the log grow enough frees its own model's space" {
     _ = ask("drop {long_name}")
     expect not log_bytes().contains("scrapped")
   })
-}
-
-test "whatever fails, a drop that compacts the log says truly whether it saved" {
-  set_time_limit(120s)
-  with_compacting_drop(() => check_says_what_happened("drop {long_name}", repeat_exit_code: 1))
-}
-
-test "a drop can run beside a command that needs the model, or would keep it alive" {
-  set_time_limit(120s)
-  other = each(
-    "approve px rpm=9",
-    "report px tank",
-    "report qx well",
-    "pin well level=1",
-    "protect px level",
-    "drop px",
-    "compact",
-  )
-  with_discontinued(() => check_take_turns("drop px", other))
 }
 
 type Move = run(plain.Request) | power_cut
