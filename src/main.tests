@@ -1,12 +1,11 @@
 // These tests run the real main on a simulated machine.
 import bytes
-import json
 import server/scenarios {
-  CommandResult, count_writes_containing, main_host, power_loss, read_file_bytes, remove_file,
-  run_command, set_disk_fault, write_file,
+  CommandResult, main_host, power_loss, read_file_bytes, remove_file, run_command, write_file,
 }
-import storage/events { Approval, Event, Removal, Retirement }
+import storage/events { Approval, Event, Retirement }
 import ./plain { PlainStore, Reading }
+import ./tests/compaction { small_compaction_bytes }
 
 with scenarios
 
@@ -461,116 +460,6 @@ test "a first change that compacts the log leaves a log.end, which outlasts a po
   })
 }
 
-pub const two_reports = """
-  \{"device": "well", "model": "px", "settings": \{"rpm": "2", "mode": "off"}}
-
-  \{"device": "north dam", "model": "px", "settings": \{"rpm": "1", "mode": "a\\nb"}}
-  """
-
-test "load records many reports, from a file or from standard input" {
-  with_small_fleet(() => {
-    write_file("reports", two_reports)
-    expect run_db("load {each("reports", "-")}", input: two_reports) == CommandResult {
-      stdout: "well: px generation 2, distance 0\n\"north dam\": px generation 1, distance 1\n",
-    }
-
-    expect ask("plan 'north dam'").ends_with("  set mode=auto (now \"a\\u\{a}b\")\n")
-  })
-}
-
-test "a load with no reports changes nothing" {
-  with_small_fleet(() => {
-    before = views.map(view => run_db(view))
-    write_file("reports", each("", "\n \n"))
-    expect ask("load reports") == ""
-    expect views.map(view => run_db(view)) == before
-    expect ask("approve px rpm=9") == "px generation 3 is approved\n"
-  })
-}
-
-table BadLine   | text: Str                                      | message: Str {
-  not_json      | `rpm=1`                                        | `must be JSON, but has a syntax error at byte 0`
-  number        | `{"device":"a","model":"px","settings":{"rpm":1}}` | `"settings.*": must be a string`
-  no_settings   | `{"device":"a","model":"px"}`                  | `"settings": is needed`
-  no_name       | `{"device":"a","model":"px","settings":{"":"1"}}` | `a setting's name can't be empty`
-  no_device     | `{"device":"","model":"px","settings":{}}`     | `"device": can't be empty`
-  no_model      | `{"device":"a","model":"","settings":{}}`      | `"model": can't be empty`
-  unknown_field | `{"device":"a","model":"px","settings":{},"x":1}` | `the name at column 42 isn't allowed here`
-  misspelled    | `{"Device":"a","model":"px","settings":{}}`    | `Device isn't allowed here. Did you mean device?`
-  two_values    | `{"device":"a","model":"px","settings":{"b":"1","b":"2"}}` | `"settings.*": appears twice`
-  two_reports   | `{"device":"well","model":"px","settings":{}}` | `well is given twice`
-}
-
-test "one bad line refuses the whole file" {
-  bad = each(BadLine.all)
-  with_small_fleet(() => {
-    write_file("reports", "{two_reports}\n{bad.text}")
-    expect_error("load reports", 2, "line 4: {bad.message}")
-    expect_error("load absent", 2, `"absent": no such file or folder`)
-    expect ask("matches") == "well: px generation 1, distance 1\n"
-  })
-}
-
-test "whatever is wrong with a line, the message names that line alone" (name: Text) {
-  fields = `"device":"a","model":"px","settings":{}`
-  member = "{json.encode(name)}:1"
-  bad = each("\{{fields},{member}}", "\{{member}}", "\{\"settings\":\{{member}}}", member)
-  with_store(() => {
-    refused = run_db("load -", input: "{two_reports}\n{bad}")
-    expect refused.exit_code == 2 and refused.stderr.starts_with("baselines: line 4: ")
-    expect refused.stderr.count("line ") == 1
-  })
-}
-
-const nul_refusal: Text = "can't contain a NUL, which no command line can give"
-
-test "load refuses a device whose name is padded with a NUL" {
-  with_store(() => {
-    write_file(
-      "reports",
-      [
-        `{"device": "well-7", "model": "PX", "settings": {"rpm": "1400"}}`,
-        `{"device": "dam-2\u0000", "model": "PX", "settings": {"rpm": "900"}}`,
-      ].join("\n"),
-    )
-    check_saves_nothing(() => expect_error("load reports", 2, "line 2: \"device\": {nul_refusal}"))
-  })
-}
-
-// A command line can hold any byte but a NUL.
-test "load takes any text in a setting, but only a name that a command line can hold" (
-  start: Text,
-  end: Text,
-) {
-  text = start + each("\u{0}", "\u{1}", "=") + end
-  place = each("device", "model", "name", "value")
-  [device, model, name, value] = ["device", "model", "name", "value"].map(
-    part => json.encode(if part == place { text } else { "a" })
-  ) else panic("there are four parts")
-  line = "\{\"device\":{device},\"model\":{model},\"settings\":\{{name}:{value}}}"
-  with_small_fleet(() => {
-    write_file("reports", "{two_reports}\n{line}")
-    if place is "device" | "model" and text.bytes.has(0) {
-      message = "line 4: \"{place}\": {nul_refusal}"
-      check_saves_nothing(() => expect_error("load reports", 2, message))
-    } else {
-      expect ask("load reports").lines().size == 3
-    }
-  })
-}
-
-test "a store that already has names with a NUL still opens" {
-  with_small_fleet(() => {
-    add_to_log(:reported([Report { device: "dam\u{0}", model: "qx\u{0}", settings: Map() }]))
-    expect run_db("compact").exit_code == 0
-    expect ask("matches") == """
-      well: px generation 1, distance 1
-      "dam\\u\{0}": "qx\\u\{0}" has no active generation
-
-      """
-  })
-}
-
 test "load takes odd names and settings, and they outlast an emptied log.end" {
   with_store(() => {
     write_file(
@@ -581,140 +470,6 @@ test "load takes odd names and settings, and they outlast an emptied log.end" {
     expect ask("load reports") == answer
     write_file("db/log.end", "")
     expect run_db("matches") == CommandResult { stdout: answer, stderr: note_warning }
-  })
-}
-
-test "compaction drops replaced reports, and a retired number stays used" {
-  with_small_fleet(() => {
-    _ = ask("report px well rpm=outdated")
-    _ = ask("report px well rpm=2")
-    _ = ask("retire px 2")
-    expect log_bytes().contains("outdated")
-    expect ask("compact") == "the store is compacted\n"
-    expect not log_bytes().contains("outdated")
-    expect ask("matches") == "well: px generation 1, distance 2\n"
-    expect ask("approve px rpm=9") == "px generation 3 is approved\n"
-  })
-}
-
-pub const long_name: Text = "x".repeat(400)
-
-// The log is compacted once it has grown by this much, so a second record with the long name does
-// it.
-const small_compaction_bytes = 800
-
-// A store that any of the `growing` commands will compact.
-pub fn with_compaction_near(scene: fn()) {
-  with_store(compaction_bytes: small_compaction_bytes, () => {
-    _ = ask("approve px rpm=1")
-    _ = ask("approve {long_name} rpm=1")
-    _ = ask("report px well rpm=outdated")
-    _ = ask("report px well rpm=2")
-    expect log_bytes().contains("outdated")
-    scene()
-  })
-}
-
-pub const growing: List<Text> = [
-  "approve px rpm=2 note={long_name}",
-  "retire {long_name} 1",
-  "report {long_name} well rpm=3",
-]
-
-test "a command that makes the log grow enough compacts it" {
-  with_compaction_near(() => {
-    _ = ask(growing[each(0..growing.size)])
-    expect not log_bytes().contains("outdated")
-  })
-}
-
-// The log library frees a small old log at once, but one of this size only a step at a time.
-const large_bytes = 3_000_000
-
-// Writes a file for `load` that has one device, with a setting of about this size.
-fn write_large_report(model: Str, word: Str, size: Size) {
-  settings = "\{\"note\": \"{word}{"x".repeat(size)}\"}"
-  write_file(
-    "reports",
-    "\{\"device\": \"{model}-1\", \"model\": \"{model}\", \"settings\": {settings}}",
-  )
-}
-
-test "a load that compacts a large log frees the old one" {
-  set_time_limit(120s)
-  with_store(() => {
-    write_large_report("PX", "scrapped", large_bytes)
-    _ = ask("load reports")
-    _ = ask("drop PX")
-    write_large_report("QX", "live", large_bytes)
-    expect run_db("load reports").exit_code == 0
-    expect log_bytes().size < large_bytes + 1000
-  })
-}
-
-// If a crash leaves a compaction due, the next command makes it, however that's answered.
-test "any command that compacts a large log has freed the old one when it ends" {
-  set_time_limit(120s)
-  (command, exit_code) =
-    each(("init", 0), ("matches", 0), ("approve px a=1", 0), ("retire px 9", 1), ("compact", 0))
-  with_store(() => {
-    settings: Map<Text, Text> = Map.of_pairs([("scrapped", "x".repeat(2 * large_bytes))])
-    add_to_log(:reported([Report { device: "PX-1", model: "PX", settings }]))
-    add_to_log(:dropped(Removal { model: "PX", last_number: 0 }))
-
-    ended = run_db(command)
-    expect ended.exit_code == exit_code
-    expect log_bytes().size < 1000 and not log_bytes().contains("scrapped")
-  })
-}
-
-test "a compaction that comes due writes the fleet once" {
-  with_compaction_near(() => {
-    _ = ask("approve qx rpm=counted")
-    expect count_writes_containing("counted") == 1
-    _ = ask(growing[each(0..growing.size)])
-    expect count_writes_containing("counted") == 2
-  })
-}
-
-test "a compaction that fails doesn't fail the command, and the next one tries again" {
-  with_compaction_near(() => {
-    set_disk_fault(:error_after(6))  // That's enough syncs to save the record, but not to compact.
-    ended = run_db(growing[0])
-    expect ended.exit_code == 0 and ended.stdout == "px generation 2 is approved\n"
-    expect ended.stderr.contains("compaction failed") and log_bytes().contains("outdated")
-
-    set_disk_fault(:ok)
-    power_loss()
-    expect run_db("matches").stdout == "well: px generation 2, distance 1\n"
-    expect not log_bytes().contains("outdated")
-  })
-}
-
-test "a compaction frees what a dropped model held" {
-  with_discontinued(() => {
-    held = ["mode", "cal.*", "well", "limit"]
-    if each(false, true) { _ = ask("compact") }
-    expect held.all(word => log_bytes().contains(word))
-    _ = ask("drop px")
-    _ = ask("compact")
-    expect not held.any(word => log_bytes().contains(word))
-  })
-}
-
-// A store that dropping the model with the long name will compact.
-pub fn with_compacting_drop(scene: fn()) {
-  with_store(compaction_bytes: small_compaction_bytes, () => {
-    _ = ask("report {long_name} well rpm=scrapped")
-    expect log_bytes().contains("scrapped")
-    scene()
-  })
-}
-
-test "a drop that makes the log grow enough frees its own model's space" {
-  with_compacting_drop(() => {
-    _ = ask("drop {long_name}")
-    expect not log_bytes().contains("scrapped")
   })
 }
 

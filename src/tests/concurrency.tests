@@ -1,8 +1,7 @@
 // Commands that run at the same time.
 import server/scenarios { check_concurrent }
-import ../main {
-  growing, views, with_compaction_near, with_discontinued, with_exceptions, with_small_fleet,
-}
+import ../main { views, with_discontinued, with_exceptions, with_small_fleet }
+import ./compaction { growing, with_compaction_near }
 import ./crashes { Action }
 
 with scenarios

@@ -1,9 +1,10 @@
 // Kills, power cuts and failing disks.
 import server/scenarios { check_all_or_nothing, main_host, power_loss, set_disk_fault }
 import ../main {
-  all_views, ask, expect_error, growing, long_name, run_db, two_reports, views,
-  with_compacting_drop, with_compaction_near, with_discontinued, with_exceptions, with_small_fleet,
+  all_views, ask, expect_error, run_db, views, with_discontinued, with_exceptions, with_small_fleet,
 }
+import ./compaction { growing, long_name, with_compacting_drop, with_compaction_near }
+import ./load { two_reports }
 
 with scenarios
 
