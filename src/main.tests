@@ -3,7 +3,7 @@ import bytes
 import server/scenarios {
   CommandResult, main_host, power_loss, read_file_bytes, remove_file, run_command, write_file,
 }
-import storage/events { Approval, Event, Retirement }
+import storage/events { Event }
 import ./plain { PlainStore, Reading }
 import ./tests/compaction { small_compaction_bytes }
 
@@ -83,7 +83,7 @@ pub fn expect_error(arguments: Str, exit_code: Int, message: Str) {
 }
 
 // Leaves out the log's notes that it's being rewritten, which the plain version knows nothing of.
-fn run_quietly(arguments: Str, input: Str = "") -> CommandResult {
+pub fn run_quietly(arguments: Str, input: Str = "") -> CommandResult {
   ended = run_db(arguments, input)
   errors = ended.stderr.lines().filter(
     line => not line.starts_with("journal: started rewriting")
@@ -104,7 +104,7 @@ pub fn all_views() -> List<(Int, Text)> {
 }
 
 // Every file in the store's folder, with its bytes.
-fn store_files() -> Map<Text, List<u8>> {
+pub fn store_files() -> Map<Text, List<u8>> {
   main_host().edit_disk(disk => disk.files.filter((path, _) => path.starts_with("db/")))
 }
 
@@ -150,94 +150,12 @@ test "an init that was cut off can be run again" {
   })
 }
 
-test "damage to the newest approval stops the store, so that its number isn't reused" {
-  with_small_fleet(() => {
-    _ = ask("approve px rpm=newest")
-    var log = read_file_bytes("db/log.0") else panic("a new store uses its first file")
-    at = log.find_bytes("newest") else panic("the log holds the value")
-    harm = each("damaged", "cut short")
-    if harm == "damaged" { log[at] = 'N' } else { log.truncate(at) }
-    write_file("db/log.0", log)
-
-    for command in ["approve px rpm=9", "matches", "init"] {
-      refused = run_db(command)
-      expect refused.exit_code == 3 and refused.stdout == "" and refused.stderr.contains(harm)
-    }
-  })
-}
-
-// Approves generation 3, runs `meanwhile`, cuts the power, and then damages that approval's record.
-fn check_damage_after_power_cut(meanwhile: fn()) {
-  with_small_fleet(() => {
-    expect ask("approve px rpm=newest") == "px generation 3 is approved\n"
-    meanwhile()
-    power_loss()
-    for path in ["db/log.0", "db/log.1"] {
-      var log = read_file_bytes(path) else panic("a log has two files")
-      at = log.find_bytes("newest") else continue
-      log[at] = 'N'
-      write_file(path, log)
-    }
-
-    refused = run_db("approve px rpm=9")
-    expect refused.stdout == "" and refused.exit_code == 3
-    expect refused.stderr.contains("is damaged") or refused.stderr.contains("is cut short")
-  })
-}
-
-test "a damaged approval isn't taken for an unfinished write after a refusal and a power cut" {
-  check_damage_after_power_cut(() => expect_error("retire px 9", 1, "there's no px generation 9"))
-}
-
-test "however the next command ends, a confirmed approval never passes for an unfinished write" {
-  set_time_limit(120s)
-  command = each("init", "matches", "retire px 9", "retire px 1", "report px well", "compact")
-  check_damage_after_power_cut(() => simulate(() => { _ = run_db(command) }))
-}
-
-const damaged_bytes = 400  // The rest of so small a log is padding.
-
-test "damage to any byte of the log stops the store, or changes no answer" {
-  set_time_limit(120s)
-  is_compacted = each(false, true)
-  with_small_fleet(() => {
-    if is_compacted { _ = ask("compact") }
-    _ = ask("retire px 1")
-    before = all_views()
-    path = if is_compacted { "db/log.1" } else { "db/log.0" }
-    var log = read_file_bytes(path) else panic("a log has two files")
-    expect log[damaged_bytes..].all(byte => byte == 0)
-    log[each(0..damaged_bytes)] ^= 1
-    write_file(path, log)
-
-    now = all_views()
-    expect now == before or now.all(view => view == (3, ""))
-  })
-}
-
-test "a log with good checksums stops the store if its events don't fit together" {
-  event: Event = each(
-    :approved(Approval { model: "px", number: 2, settings: Map() }),
-    :approved(Approval { model: "px", number: 4, settings: Map() }),
-    :retired(Retirement { model: "px", number: 3 }),
-  )
-  with_small_fleet(() => {
-    add_to_log(event)
-    for command in ["approve px rpm=9", "matches", "compact", "init"] {
-      refused = run_db(command)
-      expect refused.exit_code == 3
-        and refused.stdout == ""
-        and refused.stderr.contains("can't open the store")
-    }
-  })
-}
-
 // A log begins with a line of the library's own, and each record is another line. Every line has a
 // newline before it and one after. The last may be a mark that the log was closed.
 const first_line_bytes = 15
 
 // What an accident, or a copy that didn't finish, leaves of a file.
-type Left =
+pub type Left =
   | nothing
   | bytes(Size)    // its first bytes
   | records(Size)  // a log's first line and its first records, with no end mark
@@ -250,7 +168,7 @@ fn first_records(log: [u8], count: Size) -> [u8] {
 }
 
 // Replaces the store's files with what's left of those in `sound`.
-fn leave(sound: Map<Text, List<u8>>, log_0: Left, log_1: Left, log_end: Left) {
+pub fn leave(sound: Map<Text, List<u8>>, log_0: Left, log_1: Left, log_end: Left) {
   for path, _ in store_files() { remove_file(path) }
   for (path, left) in [("db/log.0", log_0), ("db/log.1", log_1), ("db/log.end", log_end)] {
     match left {
@@ -262,7 +180,7 @@ fn leave(sound: Map<Text, List<u8>>, log_0: Left, log_1: Left, log_end: Left) {
   }
 }
 
-fn expect_unusable(arguments: Str) {
+pub fn expect_unusable(arguments: Str) {
   check_saves_nothing(() => {
     ended = run_db(arguments)
     expect ended.exit_code == 3 and ended.stdout == ""
@@ -287,7 +205,7 @@ test "a store that lost its logs doesn't pass for a new one" {
 
 // Each ends with px's generation 1 in a different place: a record of the first log, a snapshot in
 // either log, or just the number that a snapshot keeps of a dropped model.
-table History     | commands: Str                                   | is_in_log_0: Bool {
+pub table History | commands: Str                                   | is_in_log_0: Bool {
   uncompacted     | "approve px a=1,approve px a=2"                 | true
   compacted       | "approve px a=1,compact"                        | false
   compacted_twice | "approve px a=1,compact,compact,approve px a=2" | true
@@ -397,79 +315,6 @@ test "a store that's empty because everything was dropped opens, whatever was cu
 
     if each(false, true) { power_loss() }
     expect run_db("approve px rpm=1").stdout == "px generation 1 is approved\n"
-  })
-}
-
-const note_warning: Text = "baselines: log.end is missing or empty, so the last changes may be missing, and their numbers may be given out again\n"
-
-test "a copy that lacks log.end warns that generations may be missing" {
-  with_store(() => {
-    for rpm in [1400, 1500] { _ = ask("approve PX rpm={rpm}") }
-    leave(store_files(), :records(1), :nothing, :nothing)
-    expect run_db("generations")
-      == CommandResult { stdout: "PX generation 1: active, 1 setting\n", stderr: note_warning }
-  })
-}
-
-test "without log.end, any command warns once, and otherwise does what it would have" (
-  request: plain.Request,
-) {
-  set_time_limit(120s)
-  history = each(History.all)
-  log_end: Left = each(:nothing, :bytes(0))
-  with_store(() => {
-    for command in history.commands.split(',') { _ = ask(command) }
-    sound = store_files()
-    usual = run_quietly(request.arguments(), request.input())
-
-    // A command that's turned down for its input alone doesn't look at the log.
-    is_log_read = usual.exit_code != 2 and not usual.stderr.contains("at least one setting")
-    warning = if is_log_read { note_warning } else { "" }
-    leave(sound, :whole, :whole, log_end)
-    expect run_quietly(request.arguments(), request.input())
-      == CommandResult { ..usual, stderr: warning + usual.stderr }
-    if is_log_read { _ = ask("generations") }
-  })
-}
-
-test "a cut log without log.end warns once, even if its records come to nothing" {
-  with_store(() => {
-    for command in ["report PX a", "drop PX"] { _ = ask(command) }
-    leave(store_files(), :records(2), :whole, :nothing)
-    expect run_quietly("matches") == CommandResult { stderr: note_warning }
-    expect ask("matches") == ""
-  })
-}
-
-test "a log with no records needs no log.end" {
-  with_store(() => {
-    for command in ["report px well", "drop px", "compact"] { _ = ask(command) }
-    leave(store_files(), :whole, :whole, each(:nothing, :bytes(0)))
-    expect ask("matches") == ""
-  })
-}
-
-test "a first change that compacts the log leaves a log.end, which outlasts a power cut" {
-  with_store(compaction_bytes: 1, () => {
-    expect run_db("approve px rpm=1").exit_code == 0
-    power_loss()
-    expect ask("generations") == "px generation 1: active, 1 setting\n"
-
-    leave(store_files(), :bytes(0), :bytes(0), :whole)
-    expect_unusable("init")
-  })
-}
-
-test "load takes odd names and settings, and they outlast an emptied log.end" {
-  with_store(() => {
-    write_file(
-      "reports",
-      `{"device": "CN=lift-1", "model": "PX", "settings": {"a=b": "c", "note": "ok\u0000"}}`,
-    )
-    answer = "\"CN=lift-1\": PX has no active generation\n"
-    expect ask("load reports") == answer
-    write_file("db/log.end", "")
-    expect run_db("matches") == CommandResult { stdout: answer, stderr: note_warning }
   })
 }
 
