@@ -1,9 +1,8 @@
 // log.end, the note of the log's length, and the warning that it's missing.
 import server/scenarios { CommandResult, power_loss, write_file }
-import ../main {
-  History, Left, ask, expect_unusable, leave, run_db, run_quietly, store_files, with_store,
-}
+import ../main { ask, run_db, run_quietly, store_files, with_store }
 import ../plain
+import ./lost_logs { History, Left, expect_unusable, leave }
 
 with scenarios
 
