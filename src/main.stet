@@ -24,7 +24,7 @@ claim never uses Fleet.set_pins except [events.apply]
 claim never uses Fleet.set_patterns except [events.apply]
 claim never uses Fleet.drop except [events.apply]
 claim never uses events.apply except [events.replay, store.append]
-claim never uses events.replay except [store.open_log]
+claim never uses events.replay except [store.replay_log]
 claim never uses wal.write except [store.append]
 
 // Opening a log can start a new one, so it's only done after `run_locked` has looked at its files.

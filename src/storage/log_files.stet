@@ -17,17 +17,14 @@ internal type Condition =
 // another of the library's, so it has a second line even if everything was dropped.
 data LogFile { size: Int, has_first_line: Bool, has_second_line: Bool }
 
-internal fn log_paths(folder: Path) -> [Path; 2] {
-  ["{folder}/{log_name}.0", "{folder}/{log_name}.1"]
+fn log_paths(folder: Path) -> [Path; 2] { ["{folder}/{log_name}.0", "{folder}/{log_name}.1"] }
+
+internal fn absent_logs(folder: Path) -> List<Path> {
+  log_paths(folder).filter(path => not io.exists(path))
 }
 
 // The note of the log's length. It's only made once a record is safe on disk.
 internal fn note_path(folder: Path) -> Path { "{folder}/{log_name}.end" }
-
-// Returns false if the note is missing or empty.
-internal fn has_note(folder: Path) -> Bool {
-  io.stat(note_path(folder)) is some(note) and note.size > 0
-}
 
 internal fn condition(folder: Path) -> Condition {
   logs = log_paths(folder).map(path => examine(path))

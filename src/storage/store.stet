@@ -1,6 +1,8 @@
 // The store on disk: a folder that holds a write-ahead log of events.
 pub module
 
+part length_note
+
 import bytes
 import io
 import system
@@ -8,7 +10,7 @@ import tasks
 import matching/fleet { Fleet, keeps_history }
 import server/wal
 import ./events { Event }
-import ./log_files { has_note, log_name, log_paths, note_path }
+import ./log_files { log_name, note_path }
 import ./snapshot
 
 // A command compacts the log once it has grown by `compaction_bytes`, or by the size of the last
@@ -24,6 +26,9 @@ pub type Failure =
   | not_compacted
 
 type Job = create | change | compact
+
+// `has_records` says whether the log should have a log.end beside it.
+type OpenLog { writer: wal.Writer, has_records: Bool }
 
 // Makes an empty store, unless the folder has one already.
 pub fn create(db: Store) {
@@ -80,80 +85,78 @@ fn run_locked<E>(db: Store, job: Job, decide: fn(Fleet) -> Event? fails E) -> Fl
     fail Failure.unreadable("{e}")
   }
 
-  check_logs(db.folder, job)
-  var fleet = Fleet.new(), has_records = false
-  var log = open_log(db, edit fleet, edit has_records)
+  var fleet = Fleet.new()
+  var log = open(db, job, edit fleet)
   decision = decide(fleet) catch refusal {
-    make_durable(db, edit log, fleet, job, has_records)
+    close(db, job, edit log, fleet)
     fail refusal
   }
 
   if decision is some(event) {
-    with wal.Wal = edit log { append(edit fleet, event) } catch failure {
+    append(edit log, edit fleet, event) catch failure {
       // Nothing was saved, however this ends.
-      make_durable(db, edit log, fleet, job, has_records) catch _ {}
+      close(db, job, edit log, fleet) catch _ {}
       fail failure
     }
-
-    has_records = true
   }
 
-  make_durable(db, edit log, fleet, job, has_records)
+  close(db, job, edit log, fleet)
   fleet
 }
 
-// The log would start afresh in a mistyped folder, or over logs that were cut to nothing, and give
-// out generation 1 again.
-fn check_logs(folder: Path, job: Job) {
+// Replays the log into the fleet, with the care that the folder needs before and after.
+fn open(db: Store, job: Job, edit fleet: Fleet) -> OpenLog {
+  if check_logs(db.folder, job) != :begun {
+    discard_note(db.folder) catch e { fail Failure.not_saved("{e}") }
+  }
+
+  absent = log_files.absent_logs(db.folder) catch e { fail Failure.unreadable("{e}") }
+  had_note = has_note(db.folder) catch e { fail Failure.unreadable("{e}") }
+  log = replay_log(db, edit fleet) catch e {
+    take_back_new_logs(absent)
+    fail Failure.unreadable(e.operator_message())
+  }
+
+  if log.has_records and not had_note { warn_of_lost_note() }
+  log
+}
+
+// Returns the logs' condition, or fails if the job mustn't open them. The library would start
+// afresh in a mistyped folder, or over logs that were cut to nothing, and give out generation 1
+// again.
+fn check_logs(folder: Path, job: Job) -> log_files.Condition {
   condition = log_files.condition(folder) catch e { fail Failure.unreadable("{e}") }
   match condition {
     :begun => {}
     :lost => fail Failure.logs_lost
-    :no_logs | :unfinished => {
-      if job != :create { fail Failure.no_store }
-
-      // If this `init` were cut off beside the note of deleted logs, its own would look lost.
-      io.remove(note_path(folder)) catch e { fail Failure.not_saved("{e}") }
-    }
+    :no_logs | :unfinished => if job != :create { fail Failure.no_store }
   }
+
+  condition
 }
 
-// Replays the log into the fleet, and sets `has_records` if it finds any.
-fn open_log(db: Store, edit fleet: Fleet, edit has_records: Bool) -> wal.Writer {
-  absent = log_paths(db.folder).filter(path => not io.exists(path)) catch e {
-    fail Failure.unreadable("{e}")
-  }
-
-  had_note = has_note(db.folder) catch e { fail Failure.unreadable("{e}") }
-  var log = wal.open_existing(db.folder, log_name, record => {
+fn replay_log(db: Store, edit fleet: Fleet) -> OpenLog {
+  var has_records = false
+  var writer = wal.open_existing(db.folder, log_name, record => {
     has_records = true
     events.replay(edit fleet, record)
-  }) catch e {
-    // The library makes a missing file before it reads the other. A folder that's refused is left
-    // as it was, as far as the disk allows.
-    for path in absent {
-      remove_if_empty(path) catch _ {}
-    }
+  })
 
-    fail Failure.unreadable(e.operator_message())
-  }
-
-  // Without the note, a log that was cut between two records looks whole.
-  if has_records and not had_note {
-    Log.line(
-      "baselines: log.end is missing or empty, so the last changes may be missing, and their numbers may be given out again"
-    )
-  }
-
-  log.set_checkpoint_size(db.compaction_bytes)
-  log
+  writer.set_checkpoint_size(db.compaction_bytes)
+  OpenLog { writer, has_records }
 }
 
-fn remove_if_empty(path: Path) {
-  if io.stat(path)?.size == 0 { io.remove(path) }
+// The library makes a missing file before it reads the other. A folder that it then refuses is left
+// as it was, as far as the disk allows.
+fn take_back_new_logs(were_absent: [Path]) {
+  for path in were_absent {
+    {
+      if io.stat(path)?.size == 0 { io.remove(path) }
+    } catch _ {}
+  }
 }
 
-fn append(edit fleet: Fleet, take event: Event) {
+fn append(edit log: OpenLog, edit fleet: Fleet, take event: Event) {
   // The log gets the very event that changed the fleet.
   claim before wal.write(record) { record == bytes.encode(event) }
   claim if succeeds {
@@ -166,14 +169,23 @@ fn append(edit fleet: Fleet, take event: Event) {
   claim if fails { identical(fleet, old fleet) }
 
   if not events.can_follow(fleet, event) { panic("a command only decides on an event that fits") }
-  _ = wal.write(bytes.encode(event)) catch e { fail Failure.not_saved("{e}") }
+  with wal.Wal = edit log.writer {
+    _ = wal.write(bytes.encode(event)) catch e { fail Failure.not_saved("{e}") }
+  }
+
+  log.has_records = true
   _ = events.apply(edit fleet, event)
 }
 
-// Syncs the log and closes it. A command that only reads or refuses needs this too: it may have
-// replayed a record from one that was killed before its sync, and a power cut could still take that
-// away.
-fn make_durable(db: Store, edit log: wal.Writer, fleet: Fleet, job: Job, has_records: Bool) {
+// A command that only reads or refuses needs this too: it may have replayed a record from one that
+// was killed before its sync, and a power cut could still take that away.
+fn close(db: Store, job: Job, edit log: OpenLog, fleet: Fleet) {
+  make_durable(edit log.writer, fleet, job)
+  sync_note(db.folder, log.has_records)
+}
+
+// Syncs the log and closes it.
+fn make_durable(edit log: wal.Writer, fleet: Fleet, job: Job) {
   // The writer would start a compaction that's due by itself, but only `checkpoint_now` waits until
   // the old log is freed. So the writer is told that none is due, and is then asked for one.
   is_due = with wal.Wal = edit log { wal.is_checkpoint_due() }
@@ -197,19 +209,4 @@ fn make_durable(db: Store, edit log: wal.Writer, fleet: Fleet, job: Job, has_rec
       ),
     )
   }
-
-  // The records are safe without the note, so a failure here doesn't fail the command.
-  sync_length_note(db.folder, has_records) catch e {
-    Log.line("baselines: the note of the log's length wasn't synced: {e}")
-  }
-}
-
-// The log doesn't sync the note of its length. But the next command takes the end mark off the log
-// as it opens it, so if the power then fails, only the note says that the last record was finished.
-fn sync_length_note(folder: Path, has_records: Bool) {
-  // The log writes no note when it ends with a snapshot, which holds its own length. A blank line,
-  // which the log ignores, tells the next command that the note wasn't lost.
-  if has_records and not has_note(folder) { io.save_private(note_path(folder), "\n") }
-
-  io.sync_all([note_path(folder), folder])
 }
