@@ -25,7 +25,12 @@ pub type Failure =
   | unconfirmed  // The change, if there was one, may or may not survive.
   | not_compacted
 
-type Job = create | change | compact
+type Job = create | read_or_change | compact
+
+type Compaction =
+  | skipped
+  | attempted  // If it fails, the old log stays in use, and the next command tries again.
+  | required   // If it fails, so does the command.
 
 // `has_records` says whether the log should have a log.end beside it.
 type OpenLog { writer: wal.Writer, has_records: Bool }
@@ -42,7 +47,7 @@ pub fn load(db: Store) -> Fleet { change(db, _ => none) }
 // Saves the event that `decide` returns, if any, and returns the fleet once all of it is safe on
 // disk. Other commands wait meanwhile.
 pub fn change<E>(db: Store, decide: fn(Fleet) -> Event? fails E) -> Fleet {
-  run_locked(db, :change, decide)
+  run_locked(db, :read_or_change, decide)
 }
 
 // Rewrites the log without the dropped models, or the reports that later ones have replaced.
@@ -180,24 +185,35 @@ fn append(edit log: OpenLog, edit fleet: Fleet, take event: Event) {
 // A command that only reads or refuses needs this too: it may have replayed a record from one that
 // was killed before its sync, and a power cut could still take that away.
 fn close(db: Store, job: Job, edit log: OpenLog, fleet: Fleet) {
-  make_durable(edit log.writer, fleet, job)
+  compaction = compaction_for(job, is_due: take_over_compaction(edit log.writer))
+  make_durable(edit log.writer, fleet, compaction)
   sync_note(db.folder, log.has_records)
 }
 
-// Syncs the log and closes it.
-fn make_durable(edit log: wal.Writer, fleet: Fleet, job: Job) {
-  // The writer would start a compaction that's due by itself, but only `checkpoint_now` waits until
-  // the old log is freed. So the writer is told that none is due, and is then asked for one.
-  is_due = with wal.Wal = edit log { wal.is_checkpoint_due() }
-  log.set_checkpoint_size(Int.max_value())
-  with wal.Wal = edit log {
+table compaction_for(job: Job, is_due: Bool) -> Compaction {
+  :compact                   | _     => :required
+  :create or :read_or_change | true  => :attempted
+  :create or :read_or_change | false => :skipped
+}
+
+// Returns whether a compaction is due, and stops the writer from starting one by itself. Only one
+// that's asked for, by `checkpoint_now`, is waited for until the old log is freed.
+fn take_over_compaction(edit writer: wal.Writer) -> Bool {
+  is_due = with wal.Wal = edit writer { wal.is_checkpoint_due() }
+  writer.set_checkpoint_size(Int.max_value())
+  is_due
+}
+
+// Runs the writer until the log is synced and any compaction has ended, and then closes the log.
+fn make_durable(edit writer: wal.Writer, fleet: Fleet, compaction: Compaction) {
+  with wal.Wal = edit writer {
     tasks.cancel_when(
       () => {
         if not wal.wait_synced(wal.last_seq()) { fail Failure.unconfirmed }
-        match job {
-          :compact => if not wal.checkpoint_now() { fail Failure.not_compacted }
-          // If this fails, the old log stays in use, and the next command tries again.
-          :create | :change => if is_due { _ = wal.checkpoint_now() }
+        match compaction {
+          :skipped => {}
+          :attempted => _ = wal.checkpoint_now()
+          :required => if not wal.checkpoint_now() { fail Failure.not_compacted }
         }
       },
       () => wal.run_writer(
