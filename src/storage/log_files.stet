@@ -8,10 +8,9 @@ internal const log_name = "log"
 const unfinished_bytes = 16
 
 internal type Condition =
-  | no_logs
-  | unfinished  // The logs were never begun, and nothing shows that they held anything.
-  | lost        // The logs hold nothing, but the folder shows that they once did.
-  | begun       // The library can tell whether these logs are sound.
+  | not_begun  // There are no logs, or only the start of some, so `init` may make a store.
+  | lost       // The logs hold nothing, but the folder shows that they once did.
+  | begun      // The library can tell whether these logs are sound.
 
 // Each file is a line of the library's own, and then a line for each record. A snapshot ends with
 // another of the library's, so it has a second line even if everything was dropped.
@@ -29,13 +28,27 @@ internal fn note_path(folder: Path) -> Path { "{folder}/{log_name}.end" }
 internal fn condition(folder: Path) -> Condition {
   logs = log_paths(folder).map(path => examine(path))
   present = logs.filter_map(log => log)
-  if present.is_empty() { return :no_logs }
+
+  // The folder is new or mistyped, or its logs were deleted to start again, which may leave a note.
+  if present.is_empty() { return :not_begun }
+
+  // This is any store in use. From here on, the logs have neither a whole record nor a snapshot.
   if present.any(log => log.has_second_line) { return :begun }
+
+  // The note shows that there was a record, so the logs were cut since. Even an empty note counts,
+  // since a copy that finds no room leaves all three files empty.
   if io.exists(note_path(folder)) { return :lost }
 
-  // `init` makes both files before it writes to either, so no crash leaves a line in a lone one.
+  // `init` finished, and then either nothing was saved, or a crash tore the first record. It makes
+  // both files before it writes to either, so no crash leaves a line in a lone one.
   if logs is [some(first), some(_)] and first.has_first_line { return :begun }
-  if present.all(log => log.size <= unfinished_bytes) { :unfinished } else { :lost }
+
+  // A crash cut off `init`, or a `compact` of a store that had never held anything.
+  if present.all(log => log.size <= unfinished_bytes) { return :not_begun }
+
+  // No crash leaves the rest. One is a copy that ended inside the first record, before it got to
+  // the other files.
+  :lost
 }
 
 // Reads no further than the second line. Lines that are blank or cut short don't count.

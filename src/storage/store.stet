@@ -111,7 +111,7 @@ fn run_locked<E>(db: Store, job: Job, decide: fn(Fleet) -> Event? fails E) -> Fl
 
 // Replays the log into the fleet, with the care that the folder needs before and after.
 fn open(db: Store, job: Job, edit fleet: Fleet) -> OpenLog {
-  if check_logs(db.folder, job) != :begun {
+  if check_logs(db.folder, job) == :not_begun {
     discard_note(db.folder) catch e { fail Failure.not_saved("{e}") }
   }
 
@@ -134,7 +134,7 @@ fn check_logs(folder: Path, job: Job) -> log_files.Condition {
   match condition {
     :begun => {}
     :lost => fail Failure.logs_lost
-    :no_logs | :unfinished => if job != :create { fail Failure.no_store }
+    :not_begun => if job != :create { fail Failure.no_store }
   }
 
   condition
