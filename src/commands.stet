@@ -70,8 +70,8 @@ pub fn generations(db: Store, only_model: Text?) -> Text {
   fleet = store.load(db)
   var lines = ""
   for model in chosen_models(fleet, only_model) {
-    for number in fleet.last_dropped(model) + 1..=fleet.last_number(model) {
-      lines.add(output.generation_line(model, find_generation(fleet, model, number)))
+    for generation in fleet.generations_of(model) {
+      lines.add(output.generation_line(model, generation))
     }
   }
 
@@ -271,10 +271,11 @@ fn check_unprotected(fleet: Fleet, model: Text, settings: Settings) {
 // Of several clashes, it names the first in the order of the lists, which a compaction can't
 // change.
 fn check_not_required(fleet: Fleet, model: Text, patterns: Patterns) {
-  for number in fleet.last_dropped(model) + 1..=fleet.last_number(model) {
-    generation = find_generation(fleet, model, number)
+  for generation in fleet.generations_of(model) {
     if not generation.is_retired and first_protected(patterns, generation.settings) is some(name) {
-      fail Refusal { message: "can't protect {shown(name)}: {title(model, number)} sets it" }
+      fail Refusal {
+        message: "can't protect {shown(name)}: {title(model, generation.number)} sets it",
+      }
     }
   }
 

@@ -233,6 +233,24 @@ pub fn Fleet.generation(self, model: Text, number: Int) -> read Generation? {
   @generations.at(try @generation_id(model, number))
 }
 
+// Returns all of the model's generations, retired or not, oldest first.
+pub fn Fleet.generations_of(self, model: Text) -> List<read Generation> {
+  claim result.size == @generation_count(model)
+  claim every at in 0..result.size { result[at].number == @last_dropped(model) + at + 1 }
+  claim every at in 0..result.size {
+    @generation(model, result[at].number) is some(generation) and identical(generation, result[at])
+  }
+
+  claim every number: Int {
+    if @generation(model, number) is some(generation) {
+      identical(generation, result[number - @last_dropped(model) - 1])
+    }
+  }
+
+  id = @models.find(model) else return []
+  @models.at(id).generations.map(each_id => @generations.at(each_id))
+}
+
 fn Fleet.generation_id(self, model: Text, number: Int) -> Id<Generation>? {
   entry = @models.at(try @models.find(model))
   if number <= entry.last_dropped { return none }
@@ -383,12 +401,7 @@ pub fn Fleet.oldest_active(self, model: Text) -> Int? {
     }
   }
 
-  for number in @last_dropped(model) + 1..@last_number(model) + 1 {
-    generation = @generation(model, number) else panic("numbers have no gaps")
-    if not generation.is_retired { return number }
-  }
-
-  none
+  @generations_of(model).first_where(generation => not generation.is_retired)?.number
 }
 
 // No generation may be active, and the number has to be the model's last. But any number fits a
@@ -547,10 +560,28 @@ pub fn Fleet.nearest(self, device: Text) -> Match? {
   report = try @latest_report(device)
   own = overrides(report.settings, @patterns(report.model), @pins(device))
   var best: Match? = none
-  for number in @last_dropped(report.model) + 1..@last_number(report.model) + 1 {
-    generation = @generation(report.model, number) else panic("numbers have no gaps")
+  generations = @generations_of(report.model)
+  for done, generation in generations {
+    invariant if best is some(found) {
+      found.number <= @last_dropped(report.model) + done
+        and @generation(report.model, found.number) is some(chosen)
+        and not chosen.is_retired
+        and found.distance == @distance_to(device, report, chosen)
+    }
+
+    invariant every at in 0..done {
+      generations[at].is_retired
+        or (best is some(found)
+          and found.distance <= @distance_to(device, report, generations[at])
+          and (found.distance < @distance_to(device, report, generations[at])
+            or found.number >= generations[at].number))
+    }
+
     if generation.is_retired { continue }
-    candidate = Match { number, distance: distance(report.settings, generation.settings, own) }
+    candidate = Match {
+      number: generation.number,
+      distance: distance(report.settings, generation.settings, own),
+    }
 
     if best is some(found) and found.distance < candidate.distance { continue }
     best = candidate

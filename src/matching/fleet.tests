@@ -89,6 +89,7 @@ test "a dropped model leaves nothing but its last number, and takes nothing of a
   expect not fleet.set_patterns("px", Set.of(["ip"]))
 
   expect fleet.approve("px", at_rpm(1)) == 2
+  expect fleet.generations_of("px").map(generation => generation.number) == [2]
   expect fleet.generation("px", 1) is none and not fleet.retire("px", 1)
   fleet.report("well", "px", at_rpm(1))
   expect fleet.nearest("well") == Match { number: 2, distance: 0 }

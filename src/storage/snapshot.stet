@@ -29,11 +29,10 @@ internal fn write(fleet: Fleet, put: fn(Event)) -> Written {
     proof removal_advances(fleet, start, removal)
     if last_dropped > 0 { emit(edit written, :dropped(removal), put) }
 
-    last = fleet.last_number(model)
-    for number in last_dropped + 1..last + 1 {
-      invariant has_written(written, fleet, start.after(number - 1))
+    for older, generation in fleet.generations_of(model) {
+      invariant has_written(written, fleet, start.after(last_dropped + older))
 
-      generation = fleet.generation(model, number) else panic("numbers have no gaps")
+      number = generation.number
       approval = Approval { model, number, settings: generation.settings }
       proof approval_advances(fleet, start.after(number - 1), approval)
       emit(edit written, :approved(approval), put)
@@ -46,6 +45,7 @@ internal fn write(fleet: Fleet, put: fn(Event)) -> Written {
     }
 
     // These come after the generations, since a retired one may have settings that they cover.
+    spec last = fleet.last_number(model)
     patterns = fleet.patterns(model)
     proof protection_advances(fleet, start.after(last), Protection { model, patterns })
     if not patterns.is_empty() {
