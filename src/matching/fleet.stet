@@ -1,6 +1,8 @@
 // The models, their generations and their devices, in memory.
 pub module
 
+part claim_terms, proofs/fleet
+
 import idmap { Groups, Id, IdMap, NamedIdMap }
 import ./patterns { Patterns, is_protected, overrides, protects_none }
 import ./settings { Plan, Settings, after_plan, distance, plan }
@@ -76,132 +78,6 @@ pub type Fleet {
     }
   }
   claim every method { keeps_history(old self, self) }
-
-// Numbers only go up, and one that was dropped never names a generation again. Every generation
-// keeps its number and its settings, and a retired one stays retired, until it's dropped.
-pub spec fn keeps_history(before: Fleet, after: Fleet) -> Bool {
-  every model: Text {
-    after.last_number(model) >= before.last_number(model)
-      and after.last_dropped(model) >= before.last_dropped(model)
-      and every number: Int {
-        if before.generation(model, number) is some(was) {
-          if after.generation(model, number) is some(now) {
-            identical(now.settings, was.settings) and (now.is_retired or not was.is_retired)
-          } else {
-            was.is_retired and after.last_dropped(model) >= before.last_number(model)
-          }
-        }
-      }
-  }
-}
-
-pub spec fn has_same_generations(before: Fleet, after: Fleet) -> Bool {
-  every model: Text { keeps_generations_of(before, after, model) }
-}
-
-spec fn keeps_generations_of(before: Fleet, after: Fleet, model: Text) -> Bool {
-  after.last_number(model) == before.last_number(model)
-    and after.last_dropped(model) == before.last_dropped(model)
-    and every number: Int {
-      identical(after.generation(model, number), before.generation(model, number))
-    }
-}
-
-// Every generation but this one is as it was, and no other has been added.
-pub spec fn keeps_other_generations(before: Fleet, after: Fleet, model: Text, number: Int) -> Bool {
-  every other: Text {
-    (other == model or after.last_number(other) == before.last_number(other))
-      and after.last_dropped(other) == before.last_dropped(other)
-      and every other_number: Int {
-        (other == model and other_number == number)
-          or identical(
-            after.generation(other, other_number),
-            before.generation(other, other_number),
-          )
-      }
-  }
-}
-
-pub spec fn has_same_reports(before: Fleet, after: Fleet) -> Bool {
-  every device: Text {
-    identical(after.latest_report(device), before.latest_report(device))
-  }
-}
-
-pub spec fn has_same_patterns(before: Fleet, after: Fleet) -> Bool {
-  every model: Text { identical(after.patterns(model), before.patterns(model)) }
-}
-
-pub spec fn keeps_other_patterns(before: Fleet, after: Fleet, model: Text) -> Bool {
-  every other: Text {
-    other == model or identical(after.patterns(other), before.patterns(other))
-  }
-}
-
-pub spec fn has_same_pins(before: Fleet, after: Fleet) -> Bool {
-  every device: Text { identical(after.pins(device), before.pins(device)) }
-}
-
-pub spec fn keeps_other_pins(before: Fleet, after: Fleet, device: Text) -> Bool {
-  every other: Text {
-    other == device or identical(after.pins(other), before.pins(other))
-  }
-}
-
-pub spec fn has_report(fleet: Fleet, device: Text, model: Text, settings: Settings) -> Bool {
-  fleet.latest_report(device) is some(report)
-    and report.model == model
-    and identical(report.settings, settings)
-}
-
-// Nothing is left of the model or its devices but its last number, and all else is as it was.
-pub spec fn drops_model(before: Fleet, after: Fleet, model: Text, last_number: Int) -> Bool {
-  after.last_dropped(model) == last_number
-    and after.last_number(model) == last_number
-    and after.patterns(model).is_empty()
-    and keeps_other_patterns(before, after, model)
-    and every other: Text { other == model or keeps_generations_of(before, after, other) }
-    and every device: Text {
-      if before.latest_report(device) is some(report) and report.model == model {
-        after.latest_report(device) is none and after.pins(device).is_empty()
-      } else {
-        identical(after.latest_report(device), before.latest_report(device))
-          and identical(after.pins(device), before.pins(device))
-      }
-    }
-}
-
-pub spec fn spares_generations(fleet: Fleet, model: Text, patterns: Patterns) -> Bool {
-  every number: Int {
-    if fleet.generation(model, number) is some(generation) {
-      generation.is_retired or protects_none(patterns, generation.settings)
-    }
-  }
-}
-
-pub spec fn spares_pins(fleet: Fleet, model: Text, patterns: Patterns) -> Bool {
-  every device: Text {
-    if fleet.latest_report(device) is some(report) and report.model == model {
-      protects_none(patterns, fleet.pins(device))
-    }
-  }
-}
-
-// What the fleet's own claims say about patterns, in terms that other modules can use.
-pub proof fn hides_no_drift(fleet: Fleet, model: Text) {
-  claim spares_generations(fleet, model, fleet.patterns(model))
-  claim spares_pins(fleet, model, fleet.patterns(model))
-  claim fleet.patterns(model).is_empty() or fleet.generation_count(model) > 0
-}
-
-pub spec fn is_empty(fleet: Fleet) -> Bool {
-  every name: Text {
-    fleet.last_number(name) == 0
-      and fleet.latest_report(name) is none
-      and fleet.patterns(name).is_empty()
-      and fleet.pins(name).is_empty()
-  }
-}
 
 pub fn Fleet.new() -> Fleet {
   claim is_empty(result)
@@ -438,102 +314,12 @@ fn remove_devices(edit devices: NamedIdMap<Text, Device>, ids: [Id<Device>]) {
   }
 }
 
-spec fn is_without(
-  before: NamedIdMap<Text, Device>,
-  ids: [Id<Device>],
-  after: NamedIdMap<Text, Device>,
-) -> Bool {
-  every id: Id<Device> {
-    if ids.has(id) {
-      not after.has(id)
-    } else {
-      after.has(id) == before.has(id) and identical(after.get(id), before.get(id))
-    }
-  }
-    and every name: Text {
-      after.find(name)
-        == if before.find(name) is some(id) and ids.has(id) { none } else { before.find(name) }
-    }
-}
-
 fn remove_generations(edit generations: IdMap<Generation>, ids: [Id<Generation>]) {
   claim every id: Id<Generation> {
     ids.has(id) or identical(generations.get(id), (old generations).get(id))
   }
 
   for id in ids { _ = generations.remove(id) }
-}
-
-// Dropping a model changes no answer about another, or about a device that isn't its own.
-pub proof fn drop_changes_no_other_answer(
-  before: Fleet,
-  after: Fleet,
-  dropped: Text,
-  last_number: Int,
-  model: Text,
-  device: Text,
-) {
-  require drops_model(before, after, dropped, last_number), model != dropped
-  require before.latest_report(device) is some(report) and report.model == model
-  claim after.nearest(device) == before.nearest(device)
-  claim after.plan_for(device) == before.plan_for(device)
-}
-
-// It leaves the lists of models and devices too with nothing of that model, and all of the others.
-pub proof fn drop_changes_no_other_list(
-  before: Fleet,
-  after: Fleet,
-  dropped: Text,
-  last_number: Int,
-  model: Text,
-) {
-  require drops_model(before, after, dropped, last_number)
-  claim after.has_model(model) == (model != dropped and before.has_model(model))
-  claim model == dropped or after.device_names(model) == before.device_names(model)
-
-  if model != dropped {
-    same_members_sorted(after.device_names(model), before.device_names(model), (a, b) => a < b)
-  }
-}
-
-spec fn Fleet.required(self, device: Text, generation: Generation, name: Text) -> Text? {
-  if @pins(device).has(name) { @pins(device).get(name) } else { generation.settings.get(name) }
-}
-
-spec fn Fleet.differs(
-  self,
-  device: Text,
-  report: LatestReport,
-  generation: Generation,
-  name: Text,
-) -> Bool {
-  not is_protected(@patterns(report.model), name)
-    and report.settings.get(name) != @required(device, generation, name)
-}
-
-spec fn Fleet.distance_to(self, device: Text, report: LatestReport, generation: Generation) -> Int {
-  distance(
-    report.settings,
-    generation.settings,
-    overrides(report.settings, @patterns(report.model), @pins(device)),
-  )
-}
-
-// The distance to any active generation, and not only the nearest, is the number of settings that
-// differ.
-pub proof fn distance_counts_differences(fleet: Fleet, device: Text, number: Int) {
-  claim if fleet.latest_report(device) is some(report)
-      and fleet.generation(report.model, number) is some(rival)
-      and not rival.is_retired {
-    spec steps = plan(
-      report.settings,
-      rival.settings,
-      overrides(report.settings, fleet.patterns(report.model), fleet.pins(device)),
-    )
-    fleet.distance_to(device, report, rival) == steps.size and every name: Text {
-      steps.has(name) == fleet.differs(device, report, rival, name)
-    }
-  }
 }
 
 // Returns none if the device hasn't reported, or if its model has no active generation.
