@@ -1,7 +1,7 @@
 // Which names and settings a command line may have.
 import system
 import server/scenarios { write_file }
-import ../storage/events { Approval }
+import ../storage/events { Approval, Report }
 import ../main {
   add_to_log, ask, check_saves_nothing, expect_error, run_db, with_small_fleet, with_store,
 }
@@ -144,5 +144,35 @@ test "names with an equals sign that are already saved can be moved, retired and
     }
 
     expect ask("drop m=1") == "\"m=1\" is dropped: 1 generation, 1 device\n"
+  })
+}
+
+test "a name that isn't UTF-8, which an early build saved, is still shown and retired" {
+  latin = system.decode_file_name([0xb0, 'C'])
+  with_store(() => {
+    add_to_log(:approved(Approval {
+      model: latin,
+      number: 1,
+      settings: Map.of_pairs([("a", "1")]),
+    }))
+
+    add_to_log(:reported([Report { device: latin, model: latin, settings: Map() }]))
+    expect run_db("compact").exit_code == 0
+    for command in ["generations", "matches", "exceptions", "plan"] {
+      _ = ask("{command} '{latin}'")
+    }
+
+    for command in ["show", "retire"] { _ = ask("{command} '{latin}' 1") }
+    expect_error("drop '{latin}'", 2, "MODEL: must be UTF-8 (see --help)")
+    expect_error("pin '{latin}' a=1", 2, "DEVICE: must be UTF-8 (see --help)")
+  })
+}
+
+test "a name that looks like an option follows `--`" {
+  with_store(() => {
+    _ = ask("approve PX rpm=1400")
+    expect_error("report PX -x rpm=1400", 2, "unknown option -x (see --help)")
+    expect ask("report PX -- -x rpm=1400") == "-x: PX generation 1, distance 0\n"
+    expect ask("plan -- -x") == "-x: PX generation 1, distance 0\n"
   })
 }

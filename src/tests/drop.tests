@@ -126,3 +126,17 @@ test "a drop that's refused or malformed saves nothing" {
     check_saves_nothing(() => expect_error(command, exit_code, message))
   })
 }
+
+test "a dropped model that's approved again lists and matches only its new generations" {
+  with_store(() => {
+    expect ask("approve PX rpm=1400 mode=auto") == "PX generation 1 is approved\n"
+    expect ask("retire PX 1") == "PX generation 1 is retired\n"
+    expect ask("drop PX") == "PX is dropped: 1 generation, 0 devices\n"
+    expect ask("approve PX rpm=1400") == "PX generation 2 is approved\n"
+    expect ask("approve PX rpm=1400 mode=auto note=") == "PX generation 3 is approved\n"
+    expect ask("report PX -- '-north dam' rpm=1400 mode=auto")
+      == "\"-north dam\": PX generation 3, distance 1\n"
+    expect ask("generations")
+      == "PX generation 2: active, 1 setting\nPX generation 3: active, 3 settings\n"
+  })
+}
