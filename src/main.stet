@@ -9,7 +9,7 @@ import server/wal
 import storage/events { Report }
 import storage/store { Store }
 import ./commands { Refusal }
-import ./input { BadInput }
+import ./input { BadInput, Name, NewDevice, NewModel, OneOrMore, SettingArgument, Utf8Name }
 
 // No command answers until the log has confirmed that it's safe on disk.
 claim before io.write_stdout(_) { wal.wait_synced returned true }
@@ -41,23 +41,23 @@ data Options {
 type Command =
   | init  // make an empty store
   // approve a new generation, given as NAME=VALUE...
-  | approve(model: input.NewModel, settings: List<input.Utf8>)
-  | retire(model: input.Name, generation: Int)  // stop matching devices to a generation
-  | show(model: input.Name, generation: Int)    // print a generation's settings
-  | generations(model: input.Name?)             // list the generations
+  | approve(model: NewModel, settings: List<SettingArgument>)
+  | retire(model: Name, generation: Int)  // stop matching devices to a generation
+  | show(model: Name, generation: Int)    // print a generation's settings
+  | generations(model: Name?)             // list the generations
   // record all that a device runs
-  | report(model: input.NewModel, device: input.NewDevice, settings: List<input.Utf8>)
-  | load(file: cli.FileOrDash)   // record many reports, given as a line of JSON each
-  | matches(model: input.Name?)  // list each device's nearest generation
-  | plan(device: input.Name)     // print what would move a device onto its nearest generation
+  | report(model: NewModel, device: NewDevice, settings: List<SettingArgument>)
+  | load(file: cli.FileOrDash)  // record many reports, given as a line of JSON each
+  | matches(model: Name?)       // list each device's nearest generation
+  | plan(device: Name)          // print what would move a device onto its nearest generation
   // leave settings out of matches and plans, by name or as PREFIX*
-  | protect(model: input.Utf8Name, patterns: input.SomeNames)
-  | unprotect(model: input.Utf8Name, patterns: input.SomeNames)  // remove a model's patterns
+  | protect(model: Utf8Name, patterns: OneOrMore<Utf8Name>)
+  | unprotect(model: Utf8Name, patterns: OneOrMore<Utf8Name>)  // remove a model's patterns
   // say what one device should run, given as NAME=VALUE...
-  | pin(device: input.Utf8Name, settings: input.SomeSettings)
-  | unpin(device: input.Utf8Name, names: input.SomeNames)  // remove a device's pins
-  | exceptions(model: input.Name?)  // list the protected settings and the pins
-  | drop(model: input.Utf8Name)  // remove a model that has no active generation, and its devices
+  | pin(device: Utf8Name, settings: OneOrMore<SettingArgument>)
+  | unpin(device: Utf8Name, names: OneOrMore<Utf8Name>)  // remove a device's pins
+  | exceptions(model: Name?)  // list the protected settings and the pins
+  | drop(model: Utf8Name)  // remove a model that has no active generation, and its devices
   | compact  // free the log of replaced reports and dropped models now, as happens when it grows
 
 Options is cli.Cli { store as "STORE", command as "COMMAND" }
