@@ -130,15 +130,10 @@ pub fn protect(db: Store, model: Text, added: Patterns) -> Text {
     last store.change returned saved and saved.patterns(model).has_all(added)
   }
 
-  fleet = store.change(db, before => {
-    check_has_generation(before, model)
+  change_patterns(db, model, before => {
     check_not_required(before, model, added)
-    patterns = before.patterns(model).union(added)
-    if patterns == before.patterns(model) { return none }
-    :protected(Protection { model, patterns })
+    before.patterns(model).union(added)
   })
-
-  output.pattern_lines(model, fleet.patterns(model))
 }
 
 pub fn unprotect(db: Store, model: Text, removed: Patterns) -> Text {
@@ -146,9 +141,14 @@ pub fn unprotect(db: Store, model: Text, removed: Patterns) -> Text {
     last store.change returned saved and not saved.patterns(model).has_any(removed)
   }
 
+  change_patterns(db, model, before => before.patterns(model).difference(removed))
+}
+
+// Gives the model the patterns that `revised` returns, and answers with all of them.
+fn change_patterns(db: Store, model: Text, revised: fn(Fleet) -> Patterns fails Refusal) -> Text {
   fleet = store.change(db, before => {
     check_has_generation(before, model)
-    patterns = before.patterns(model).difference(removed)
+    patterns = revised(before)
     if patterns == before.patterns(model) { return none }
     :protected(Protection { model, patterns })
   })
@@ -162,14 +162,10 @@ pub fn pin(db: Store, device: Text, added: Settings) -> Text {
       and every name, value in added { saved.pins(device).get(name) == value }
   }
 
-  fleet = store.change(db, before => {
-    check_unprotected(before, find_report(before, device).model, added)
-    pins = overlaid(before.pins(device), added)
-    if pins == before.pins(device) { return none }
-    :pinned(Pinning { device, pins })
+  change_pins(db, device, (before, model) => {
+    check_unprotected(before, model, added)
+    overlaid(before.pins(device), added)
   })
-
-  output.pin_lines(device, fleet.pins(device))
 }
 
 pub fn unpin(db: Store, device: Text, names: Set<Text>) -> Text {
@@ -177,9 +173,22 @@ pub fn unpin(db: Store, device: Text, names: Set<Text>) -> Text {
     last store.change returned saved and every name in names { not saved.pins(device).has(name) }
   }
 
+  change_pins(
+    db,
+    device,
+    (before, _) => before.pins(device).filter((name, _) => not names.has(name)),
+  )
+}
+
+// Gives the device the pins that `revised` returns, and answers with all of them. `revised` is
+// passed the fleet and the device's model.
+fn change_pins(
+  db: Store,
+  device: Text,
+  revised: fn(Fleet, Text) -> Settings fails Refusal,
+) -> Text {
   fleet = store.change(db, before => {
-    _ = find_report(before, device)
-    pins = before.pins(device).filter((name, _) => not names.has(name))
+    pins = revised(before, find_report(before, device).model)
     if pins == before.pins(device) { return none }
     :pinned(Pinning { device, pins })
   })
