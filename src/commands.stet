@@ -88,22 +88,29 @@ pub fn report(db: Store, reports: [Report]) -> Text {
     }
   }
 
+  // Only the fleet before the change shows what moved. `store.change` edits that fleet in place, as
+  // it's too large to copy, so these lines have to be made inside the closure.
   var lines = ""
   fleet = store.change(db, before => {
-    for each_report in reports {
-      earlier = before.latest_report(each_report.device) else continue
-      if earlier.model != each_report.model {
-        pin_count = before.pins(each_report.device).size
-        lines.add(
-          output.moved_line(each_report.device, earlier.model, each_report.model, pin_count)
-        )
-      }
-    }
-
+    lines = moved_lines(before, reports)
     :reported(reports)
   })
 
   for each_report in reports { lines.add(match_line(fleet, each_report.device)) }
+  lines
+}
+
+// Returns a line for each device that these reports will move to another model.
+fn moved_lines(before: Fleet, reports: [Report]) -> Text {
+  var lines = ""
+  for each_report in reports {
+    earlier = before.latest_report(each_report.device) else continue
+    if earlier.model != each_report.model {
+      pin_count = before.pins(each_report.device).size
+      lines.add(output.moved_line(each_report.device, earlier.model, each_report.model, pin_count))
+    }
+  }
+
   lines
 }
 
@@ -221,6 +228,8 @@ pub fn drop(db: Store, model: Text) -> Text {
       }
   }
 
+  // The answer counts what's dropped, which is gone from the fleet that `store.change` returns. So
+  // it's made inside the closure, and only returned once the drop is safe on disk.
   var answer = ""
   _ = store.change(db, before => {
     check_has_model(before, model)
