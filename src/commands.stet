@@ -286,9 +286,12 @@ fn check_unprotected(fleet: Fleet, model: Text, settings: Settings) {
   }
 }
 
-// Of several clashes, it names the first in the order of the lists, which a compaction can't
-// change.
+// This is the rule of `Fleet.can_protect`, with a message for the user. If it let through what that
+// refuses, `store.append` would panic. Of several clashes, it names the first in the order of the
+// lists, which a compaction can't change.
 fn check_not_required(fleet: Fleet, model: Text, patterns: Patterns) {
+  claim if fleet.generation_count(model) > 0 { succeeds == fleet.can_protect(model, patterns) }
+
   for generation in fleet.generations_of(model) {
     if not generation.is_retired and first_protected(patterns, generation.settings) is some(name) {
       fail Refusal {

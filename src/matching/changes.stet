@@ -77,7 +77,8 @@ pub fn Fleet.set_pins(edit self, device: Text, take pins: Settings) -> Bool {
   true
 }
 
-// The model needs a generation, and the patterns mustn't cover anything that's required.
+// The model needs a generation, and the patterns mustn't cover anything that's required. The
+// `protect` command tests the same rule first, in `check_not_required`, which is proved to agree.
 pub fn Fleet.can_protect(self, model: Text, patterns: Patterns) -> Bool {
   claim result
     == (@generation_count(model) > 0
