@@ -41,7 +41,7 @@
   model. The answer says so, and how many pins were dropped if there were any.
 
 ### Input and output
-- Names and values are text, so `50` isn't `50.0`.
+- Names and values are text, and are compared exactly, so `50` isn't `50.0`.
 - A name or a pattern can't be empty, though a value can. Nor can a command be given the same
   setting, pattern or name twice, or a `load` file the same device.
 - An argument that isn't UTF-8 is malformed in `approve`, `report`, `protect`, `unprotect`, `pin`,
@@ -79,9 +79,7 @@
   never had a generation.
 
 ### The log
-- A compaction that nobody asked for has also freed the old log's space when its command ends.
 - If log.end can't be synced, the command says so on standard error, and still succeeds.
-- On a working disk, a command that runs to its end never leaves records without a log.end.
 - Logs that hold neither a whole record nor a snapshot are lost if there's a log.end, even an empty
   one, or if they're in a state that no crash leaves, such as part of a record with no second file.
   Every command then exits with 3, and changes no file.

@@ -1,14 +1,29 @@
 # baselines
 
-Keeps the approved configuration baselines of each pump controller model, as numbered generations.
-It matches each device to its nearest generation, and lists the settings that would move it there.
-It never names a generation that a crash or a power cut could take away.
+`baselines` is a command for an engineer who looks after pump controllers in the field. It tells you
+which approved configuration each device is closest to, and which settings to change to get it
+there.
+
+Each *model* of controller has approved configurations, or baselines, which are numbered and are
+called *generations*. Each *device* reports the settings that it really runs. Its *match* is the
+generation of its model with the fewest settings that differ, and that count is its *distance*. A
+tie goes to the newer generation, and one that you've *retired* is never matched. A *plan* lists the
+changes that would move the device onto its match. Plans send people into the field, so the program
+never names a generation that a crash or a power cut could take away.
 
 ## Running it
-`stet build` writes the program to tmp/main, and `stet release` to out/main. Below, it's called
-`baselines`. Its first argument is the store's folder.
+From the top of this project, build the program, put it on your path and go to an empty folder.
+
+    stet build -o tmp/baselines
+    export PATH="$PWD/tmp:$PATH"
+    cd "$(mktemp -d)"
+
+The first argument is always the folder that holds the data, which is called the *store*. This makes
+one in `db`, approves two generations, records what two devices run, and asks for a plan and for the
+matches. The line that begins with `journal:` goes to standard error, and isn't a fault.
 
     $ baselines db init
+    journal: log wasn't in db, so a new empty one was created there
     the store is ready
     $ baselines db approve PX-200 rpm=1400 mode=auto
     PX-200 generation 1 is approved
@@ -29,8 +44,11 @@ It never names a generation that a crash or a power cut could take away.
     dam-2: PX-200 generation 2, distance 1
     well-7: PX-200 generation 2, distance 3
 
-A model's protected settings, such as an address, are left out of matches and plans. A device's pins
-say what it should run, whatever its generation says. Quote a `*`, so that the shell leaves it alone.
+Some settings, such as an address, belong to the site. You can *protect* them for a model, by a
+*pattern* of their names, and they're then left out of matches and plans. Quote a `*`, so that the
+shell leaves it alone. You can also *pin* a setting on one device, to say what it should run
+whatever its generation says. Its match then ends with the number of its pins, and a plan marks
+their steps.
 
     $ baselines db protect PX-200 debug 'cal.*'
     PX-200: 2 protected
@@ -54,6 +72,7 @@ used again, its numbers go on from the last one, so that no number ever means tw
     $ baselines db approve PX-200 rpm=1600
     PX-200 generation 3 is approved
 
+## Commands
 | Command | What it does |
 |-|-|
 | `init` | Makes an empty store, unless there is one. No other command does. |
@@ -73,16 +92,35 @@ used again, its numbers go on from the last one, so that no number ever means tw
 | `drop MODEL` | Removes a model that has no active generation, with its patterns, its devices and their pins. |
 | `compact` | Frees the log of replaced reports and dropped models now. That also happens as the log grows. |
 
-`approve` and `report` refuse a model's or a device's name that contains `=`, since it's most likely a
-setting that took the place of a forgotten name. `load` and the other commands take such names, so
-that old mistakes can be moved, retired and dropped. `load` refuses a model's or a device's name that
-contains a NUL, which no command line can give.
+`approve` and `report` refuse a model's or a device's name that contains `=`, since it's most likely
+a setting that took the place of a forgotten name. `load` and the other commands take such names, so
+that old mistakes can be moved, retired and dropped. `load` refuses a model's or a device's name
+that contains a NUL, which no command line can give.
 
-It exits with 1 if it refuses a request, 2 for malformed input, 3 if the store can't be used, and 4
-if the work was done but the answer couldn't be printed. Commands take turns, and one that was cut
-off can be run again, though a `drop` that had been saved then says that there's no such model. To
-back up a store, copy its whole folder while no command is running. The log reports on standard error
-when it's created, repaired or rewritten.
+The program exits with 1 if it refuses a request, 2 for malformed input, 3 if the store can't be
+used, and 4 if the work was done but the answer couldn't be printed. Commands that run at the same
+time take turns. One that was cut off can be run again, though a `drop` that had been saved then
+says that there's no such model.
+
+## How the store is kept
+The store's folder holds a *log*, in the files log.0 and log.1. A command that changes something
+adds one record to the log, which is called an *event*. Every command begins by reading the log to
+rebuild the *fleet*, which is all the models, generations and devices. Matches aren't stored, but
+are worked out from the fleet when you ask, so they can't be stale.
+
+A *compaction* keeps the log small. It replaces the log with a *snapshot*, which is just the events
+that are needed to rebuild the fleet as it is now, and frees the old log's space before its command
+ends. It happens when you run `compact`, and by itself as the log grows. One that you didn't ask for
+never fails your command. The log says on standard error when it's created, repaired or rewritten.
+
+A third file, *log.end*, notes how long the log was when the last command ended. That's how the
+program can tell a log that was later cut short or damaged from one that a crash left unfinished. So
+to back up a store, copy its whole folder, while no command is running.
+
+Each time the store is opened, the log's checksums and the order of its generation numbers are
+checked, and so is each event for a clash. If any is wrong, the command stops. The exception is a
+bad last record whose command never finished, which is taken for an unfinished write and dropped. A
+confirmed record can only pass for one if log.end is lost too.
 
 Every command reads the whole store into memory. With 100,000 devices of 50 settings each, and 20
 active generations for each model, `plan` takes under a second, `matches` 2 seconds and `load`
@@ -96,8 +134,8 @@ compacted.
   `baselines db plan -- -x`.
 - `load` takes names with the private-use characters U+10FE80 to U+10FEFF, which `pin` and `drop`
   can't be given. On a command line, those characters stand for bytes that aren't UTF-8.
-- Two values that differ can look the same in a plan, as in `set site=café (now café)`, where one `é`
-  is a single character and the other is an `e` and an accent. Values are compared byte for byte.
+- Two values that differ can look the same in a plan, as in `set site=café (now café)`, where one
+  `é` is a single character and the other is an `e` and an accent.
 - A report that moves a device to another model drops its pins, and that notice is given only once.
   If the answer is lost, running the report again says nothing of the move or the pins.
 - The store's files are made with mode 0600, so only the user who made them can use the store or
@@ -109,14 +147,13 @@ compacted.
 - A store that's restored from an older backup, or made again by `init` after its logs were deleted,
   reuses the generation numbers that it lost.
 - A store whose logs were cut to nothing is refused, even by `init`. Restore it from a backup, or
-  delete log.0 and log.1 to start again. But if log.end is gone too, such logs can look like those of
-  a store that never held anything, and then they open as one, at once or after `init`.
-- Without log.end, which notes the log's length, there's no telling whether a log was cut short, as
-  by an interrupted copy. A command that finds records while log.end is missing or empty warns that
-  the last changes may be missing and their numbers given out again, and then goes on. It warns only
-  once, and not if log.end is just damaged or out of date. The warning can also come when nothing was
-  lost: after a crash in a store's first change, or where an earlier build's first change compacted
-  the log.
+  delete log.0 and log.1 to start again. But if log.end is gone too, such logs can look like those
+  of a store that never held anything, and then they open as one, at once or after `init`.
+- Without log.end, there's no telling whether a log was cut short, as by an interrupted copy. A
+  command that finds records while log.end is missing or empty warns that the last changes may be
+  missing and their numbers given out again, and then goes on. It warns only once, and not if
+  log.end is just damaged or out of date. The warning can also come when nothing was lost: after a
+  crash in a store's first change, or where an earlier build's first change compacted the log.
 - A name with a NUL that an earlier build loaded is still listed, but can't be named. Such a device
   only goes when its model is dropped, and such a model when its devices have reported another.
 - A build from before patterns and pins can't open a store whose log has any. One from before `drop`
@@ -124,9 +161,9 @@ compacted.
   been compacted since.
 
 ## What's proved
-A command rebuilds the fleet in memory from the log, and saves its change there as one *event*. The
-rules about matches and changes are proved of that fleet. Rebuilding it from the files, reading your
-input and printing the answer are only tested.
+The compiler proves these rules for every input, where a test only tries some. Those about matches
+and changes are proved of the fleet in memory. Rebuilding it from the files, reading your input and
+printing the answer are only tested.
 
 Matches and plans:
 - A match is to an active generation of the device's own model. No other is closer, and ties go to
@@ -138,7 +175,8 @@ Matches and plans:
   pinned value.
 - A setting that an active generation or a pin requires is never protected. A pattern covers just
   its own name or, if it ends in `*`, the names that begin with the text before that.
-- The fleet's lists of models and devices are complete and in order, with nothing twice.
+- The fleet's lists of models, generations and devices are complete and in order, with nothing
+  twice.
 
 Changes:
 - Each event does just this, whether it's new or read back from the log:
@@ -149,15 +187,16 @@ Changes:
   - A drop removes one model's generations, patterns, devices and pins, and keeps its last number.
 - An event is refused only if its number is wrong, its generation or device is missing, or it would
   leave a required setting protected or drop an active generation. It then changes nothing. A
-  command makes its own checks first, and those are only tested.
+  command makes its own checks first. The one that `protect` makes for a clash is proved to follow
+  the same rule, and the others are only tested.
 - No event changes a generation's settings, brings it out of retirement or reuses its number. Only
   a drop removes a generation, and never an active one.
 - A drop leaves every other model with the same generations, patterns and devices, and those devices
   with the same reports, pins, matches and plans.
 - When a command that changes the fleet succeeds, the fleet has what was asked for. After `drop`,
   the model has no generation, pattern or device. That a command asks for no more is only tested.
-- The events that a compaction lists rebuild the same models, generations, devices, patterns, pins,
-  matches and plans. They keep each model's last number too, even if it was dropped.
+- The events that are listed for a snapshot rebuild the same models, generations, devices, patterns,
+  pins, matches and plans. They keep each model's last number too, even if it was dropped.
 
 Saving:
 - A command saves at most one event, which is the one that it applied. `init`, `compact` and the
@@ -173,39 +212,46 @@ Saving:
 - A command that opens the log also runs the step that closes it, unless it's killed or panics.
 
 ## What's only tested
-- That each command starts from all that was saved, even after a crash, and that a compaction's
-  events are written and take the old log's place. So from one command to the next, it's only tested
-  that numbers aren't reused, that settings, patterns and pins are kept, that a dropped model stays
-  dropped, and that a command happens whole or not at all. The tests simulate kills, power cuts,
-  failing disks and simultaneous commands, both in `compact` and in the compaction that happens as
-  the log grows, whose size they lower. They check that a command's exit code and message say truly
-  whether it saved, and damage each byte of a small log. A script also kills the real program.
-- The counts that `drop` gives, that it's refused just for an unknown or a live model, which
-  generation it then names, and that any compaction has freed the space when its command ends.
-- That `protect`, `unprotect`, `pin` and `unpin` leave the rest of their list alone, that a command is
-  refused for a clash just when there is one, and which clash it names.
-- That lost logs are refused, with no file changed, and that a store that's rightly empty still opens.
-  The tests cut four small stores at every byte, and cut off `init`, `compact` and a first change.
-- That every command warns if log.end is missing or empty, and that commands that ran to their end
-  don't cause that.
-- That commands take turns, and that a compaction is given the current fleet, and writes it once.
-- That damage to a confirmed approval stops the store even after a power cut, however the command
-  after it ended, and that a refusal or a lack of room leaves nothing to repair.
-- Reading the input, turning the fleet into lines, the wording of answers and errors, and that a
-  repeated approval adds nothing. Random series of all the commands that write are compared with a
-  plain version of the spec: each one's whole answer, and after each, all that `generations`, `show`,
-  `matches`, `plan` and `exceptions` print. Malformed input has examples of its own and random bytes,
-  and quoting has random text and every character. A script checks a large fleet's matches, with and
-  without patterns and pins, and that a compaction, or dropping another model, leaves them as they
-  were.
+Most of the tests run the whole program on a simulated machine, where they can kill it, cut the
+power and make the disk fail.
 
-Each time the store is opened, the log's checksums and the order of its generation numbers are
-checked, and so is each event for a clash. If any is wrong, the command stops. The exception is a bad
-last record whose command never finished, which is taken for an unfinished write and dropped. A
-confirmed record can only pass for one if log.end is lost too.
+- **Answers.** Random series of commands are compared with a slow, plain version of the spec. The
+  tests compare each command's whole answer, and then all that `generations`, `show`, `matches`,
+  `plan` and `exceptions` print. This checks the wording, the counts that `drop` gives, when a
+  command is refused and what the refusal names. It also checks that a repeated approval adds
+  nothing, and that a change to some patterns or pins leaves the others alone.
+- **Input and output.** Malformed input is tried with examples and with random bytes. The quoting of
+  names and values is tried with random text and with every character.
+- **Crashes.** That the files give each command all that was saved before it is only tested. The
+  tests cut commands off at each file operation, and check that each happened whole or not at all,
+  and that its exit code and message say truly which. They check that no number is reused, that
+  settings, patterns and pins are kept, and that a dropped model stays dropped. They also check that
+  a refusal or a lack of room leaves nothing to repair.
+- **Compaction.** The tests check that a snapshot is made from the current fleet, is written once
+  and takes the old log's place, and that the old log is freed. They cut off both `compact` and the
+  compaction that happens by itself, for which they lower the size that starts it.
+- **Commands at the same time.** The tests run pairs of commands together, and check that they act
+  as if one ran after the other.
+- **Damage.** The tests damage each byte of a small log in turn, and check that the store either
+  stops or answers as before. Damage to a confirmed approval has to stop it even after a power cut,
+  however the command after that approval ended.
+- **Lost logs.** The tests cut the logs of four small stores at every byte, and check that lost logs
+  are refused with no file changed. They also cut off `init`, `compact` and a first change, and
+  check that a store that's rightly empty still opens.
+- **A missing log.end.** The tests check that a command warns if log.end is missing or empty, and
+  that commands which run to their end don't leave it so.
+
+Three scripts in test/ run the real program. One kills it in the middle of approvals. Another checks
+a large fleet's matches, with and without patterns and pins, and that they stay the same after a
+compaction or after another model is dropped. The third runs the example above.
+
+To check all of this yourself, run `stet prove --thorough` and then
+`stet test --thorough --scripts`.
 
 ## Layout
-- src/matching has the fleet and the rules, and can do no I/O.
-- src/storage has the log's events, the snapshot that a compaction writes, the store that saves and
-  replays them, and the look that it takes at the log's files before it opens them.
-- The files directly in src are the command. src/plain.tests is the plain version of the spec.
+- src/matching has the fleet and its rules, and can do no I/O. Start with fleet.stet for the data,
+  nearest.stet for matches and plans, and changes.stet for what changes the fleet.
+- src/storage has the events, the snapshot, and the store that saves and replays them.
+- The .stet files directly in src read the command line, run the commands and word their answers.
+- src/tests has the tests of the whole program, with a file for each subject. Their shared helpers
+  are in src/main.tests, and src/plain.tests is the plain version of the spec.
