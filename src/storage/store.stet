@@ -155,10 +155,12 @@ fn replay_log(db: Store, edit fleet: Fleet) -> OpenLog {
 // as it was, as far as the disk allows.
 fn take_back_new_logs(were_absent: [Path]) {
   for path in were_absent {
-    {
-      if io.stat(path)?.size == 0 { io.remove(path) }
-    } catch _ {}
+    remove_if_empty(path) catch _ {}
   }
+}
+
+fn remove_if_empty(path: Path) {
+  if io.stat(path)?.size == 0 { io.remove(path) }
 }
 
 fn append(edit log: OpenLog, edit fleet: Fleet, take event: Event) {
@@ -182,8 +184,9 @@ fn append(edit log: OpenLog, edit fleet: Fleet, take event: Event) {
   _ = events.apply(edit fleet, event)
 }
 
-// A command that only reads or refuses needs this too: it may have replayed a record from one that
-// was killed before its sync, and a power cut could still take that away.
+// Leaves the log and its note safe on disk. A command that only reads or refuses needs this too: it
+// may have replayed a record from one that was killed before its sync, and a power cut could still
+// take that away.
 fn close(db: Store, job: Job, edit log: OpenLog, fleet: Fleet) {
   compaction = compaction_for(job, is_due: take_over_compaction(edit log.writer))
   make_durable(edit log.writer, fleet, compaction)
